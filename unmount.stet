@@ -1,0 +1,3 @@
+// Works out, from snapshots of mount trees, every copy that one unmount would remove.
+
+pub module
