@@ -1,0 +1,137 @@
+// The format of a snapshot, which has a line for each mount in one namespace:
+//
+//     # id  parent  mount point  peer group  slave of  state
+//     20    -       /            -           -         busy
+//     21    20      /srv/data    7           -         idle
+
+pub module
+
+// Linux numbers peer groups from 1. A tool that wrote 0 for "none" would make peers of all its
+// private mounts, so 0 is refused.
+pub type GroupNumber = u64 where it >= 1
+
+pub data Mount {
+  namespace: Text,
+  line_number: Int,
+  id: u64,
+  parent: u64?,
+  // Linux doesn't require a path to be UTF-8.
+  mount_point: List<u8>,
+  peer_group: GroupNumber?,
+  slave_of: GroupNumber?,
+  is_busy: Bool,
+} where parent != id
+
+Mount is Shown {
+  fn text(self) -> LogLine {
+    "mount {@id} at {@mount_point.utf8_lossy()} in namespace {@namespace}"
+  }
+}
+
+pub table Problem   | message: Str {
+  wrong_field_count | "expected six fields: id, parent, mount point, peer group, slave of and state"
+  bad_id            | "the id isn't a number that fits in 64 bits"
+  bad_parent        | "the parent is neither an id nor -"
+  own_parent        | "the mount is its own parent (write - for a root)"
+  relative_path     | "the mount point doesn't begin with /"
+  bad_escape        | "a backslash in the mount point isn't followed by a byte in three octal digits"
+  bad_peer_group    | "the peer group is neither a number from 1 up nor -"
+  bad_slave_of      | "the group that it's a slave of is neither a number from 1 up nor -"
+  bad_state         | "the state is neither busy nor idle"
+}
+
+pub data BadLine { namespace: Text, line_number: Int, problem: Problem }
+
+BadLine is Shown {
+  fn text(self) -> Text {
+    place: LogLine = "snapshot {@namespace}, line {@line_number}"
+    "{place}: {@problem.message}"
+  }
+}
+
+// Reads the mounts of one namespace. Blank lines and lines that begin with # are skipped.
+pub fn parse_snapshot(namespace: Str, contents: [u8]) -> List<Mount> fails BadLine {
+  var mounts = List<Mount>()
+  for index, line in contents.lines() {
+    if not is_comment_or_blank(line) { mounts.push(parse_line(namespace, index + 1, line)) }
+  }
+
+  mounts
+}
+
+fn is_comment_or_blank(line: [u8]) -> Bool { line.trim().first() is none | some('#') }
+
+// Reads one mount. `namespace` and `line_number` say where the line came from.
+pub fn parse_line(namespace: Str, line_number: Int, line: [u8]) -> Mount fails BadLine {
+  claim never panics
+  claim if succeeds { result.parent != result.id }
+  claim if succeeds {
+    result.namespace == namespace and result.line_number == line_number
+  }
+
+  claim if fails error {
+    error.namespace == namespace and error.line_number == line_number
+  }
+
+  parse_fields(namespace, line_number, line.words().list()) catch problem {
+    fail BadLine { namespace, line_number, problem }
+  }
+}
+
+fn parse_fields(namespace: Str, line_number: Int, fields: [[u8]]) -> Mount fails Problem {
+  [id_field, parent_field, path, peer_group, slave_of, state] = fields else fail :wrong_field_count
+  id = id_field.to_u64() else fail :bad_id
+  parent = parse_parent(parent_field)
+  if parent == id { fail :own_parent }
+
+  Mount {
+    namespace,
+    line_number,
+    id,
+    parent,
+    mount_point: parse_mount_point(path),
+    peer_group: parse_group(peer_group, :bad_peer_group),
+    slave_of: parse_group(slave_of, :bad_slave_of),
+    is_busy: parse_is_busy(state),
+  }
+}
+
+fn parse_parent(field: [u8]) -> u64? fails Problem {
+  if field == "-" { return none }
+  id = field.to_u64() else fail :bad_parent
+  id
+}
+
+fn parse_group(field: [u8], problem: Problem) -> GroupNumber? fails Problem {
+  if field == "-" { return none }
+  number = field.to_u64() else fail problem
+  if number == 0 { fail problem }
+  number
+}
+
+fn parse_is_busy(field: [u8]) -> Bool fails Problem {
+  if field == "busy" { true } else if field == "idle" { false } else { fail :bad_state }
+}
+
+// Undoes the escapes that /proc/PID/mountinfo uses, such as \040 for a space.
+fn parse_mount_point(field: [u8]) -> List<u8> fails Problem {
+  if not field.starts_with("/") { fail :relative_path }
+
+  var path = List<u8>(), at = 0
+  while at < field.size {
+    if field[at] == '\\' {
+      path.push(octal_byte(field, at + 1) else fail :bad_escape)
+      at += 4
+    } else {
+      path.push(field[at])
+      at += 1
+    }
+  }
+
+  path
+}
+
+fn octal_byte(field: [u8], at: Size) -> u8? {
+  digits = try field.slice(at, at + 3)
+  u8.of(try digits.parse_digits(8))
+}

@@ -1,0 +1,80 @@
+test "a line gives each field of its mount" {
+  expect parse_line("web", 3, "21 20 /srv/data 7 4 busy") == Mount {
+    namespace: "web",
+    line_number: 3,
+    id: 21,
+    parent: 20,
+    mount_point: copy "/srv/data".bytes,
+    peer_group: 7,
+    slave_of: 4,
+    is_busy: true,
+  }
+}
+
+test "a dash stands for none, and any blanks separate the fields" {
+  mount = parse_line("web", 1, "  0\t-   / - -  idle ")
+  expect mount.id == 0 and not mount.is_busy
+  expect mount.parent is none and mount.peer_group is none and mount.slave_of is none
+}
+
+test "a mount point can hold escapes, and bytes that aren't UTF-8" {
+  expect parse_line("web", 1, `1 - /a\040b\134040\012 - - idle`).mount_point == "/a b\\040\n"
+  expect parse_line("web", 1, concat(["1 - /", [0xff], " - - idle"])).mount_point == ['/', 0xff]
+}
+
+fn problem_with(line: Str) -> Problem? {
+  _ = parse_line("web", 1, line) catch error { return error.problem }
+  none
+}
+
+test problem_with {
+  ""                                   => :wrong_field_count
+  "2 1 /a - -"                         => :wrong_field_count
+  "2 1 /a b - - idle"                  => :wrong_field_count
+  "- 1 /a - - idle"                    => :bad_id
+  "-2 1 /a - - idle"                   => :bad_id
+  "18446744073709551616 1 /a - - idle" => :bad_id
+  "18446744073709551615 1 /a - - idle" => none
+  "2 one /a - - idle"                  => :bad_parent
+  "2 2 /a - - idle"                    => :own_parent
+  "2 002 /a - - idle"                  => :own_parent
+  "2 1 a - - idle"                     => :relative_path
+  `2 1 /a\04 - - idle`                 => :bad_escape
+  `2 1 /a\048 - - idle`                => :bad_escape
+  `2 1 /a\400 - - idle`                => :bad_escape
+  "2 1 /a 0 - idle"                    => :bad_peer_group
+  "2 1 /a shared:1 - idle"             => :bad_peer_group
+  "2 1 /a - 0 idle"                    => :bad_slave_of
+  "2 1 /a - - bus"                     => :bad_state
+}
+
+fn dash_or(number: u64?) -> Text {
+  if number is some(n) { "{n}" } else { "-" }
+}
+
+test "any mount that's written as a line reads back the same" (any_mount: Mount) {
+  mount = Mount { ..any_mount, mount_point: concat(["/", any_mount.mount_point]) }
+  path = any_mount.mount_point.map(byte => "\\{Int(byte).to_radix(8, 3)}").join("")
+  groups = "{dash_or(mount.peer_group)} {dash_or(mount.slave_of)}"
+  state = if mount.is_busy { "busy" } else { "idle" }
+  line = "{mount.id} {dash_or(mount.parent)} /{path} {groups} {state}"
+  expect parse_line(mount.namespace, mount.line_number, line) == mount
+}
+
+test "comments and blank lines are skipped, but count as lines" {
+  mounts =
+    parse_snapshot("web", "# taken at noon\r\n1 - / - - idle\r\n \n  # next\n2 1 /#a - - idle")
+  expect mounts.map(mount => (mount.id, mount.line_number)) == [(1, 2), (2, 5)]
+  expect parse_snapshot("web", "").is_empty()
+}
+
+test "an error names the snapshot and its first bad line" {
+  expected = BadLine { namespace: "web", line_number: 3, problem: :own_parent }
+  expect parse_snapshot("web", "1 - / - - idle\n\n2 2 /a - - idle\nnonsense\n") fails expected
+  expect "{expected}" == "snapshot web, line 3: the mount is its own parent (write - for a root)"
+}
+
+test "a mount point can't forge a line of a message" {
+  mount = parse_line("web", 1, `2 1 /a\012b - - idle`)
+  expect "{mount}" == `mount 2 at "/a\x0ab" in namespace web`
+}
