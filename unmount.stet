@@ -1,3 +1,162 @@
 // Works out, from snapshots of mount trees, every copy that one unmount would remove.
 
 pub module
+
+import idmap { Groups, Id, IdMap, NamedIdMap }
+import ./snapshot { GroupNumber, Mount }
+
+// An id only has to be unique in its namespace, but a group's number is the same in all of them.
+type MountName = (Text, u64)
+
+type Group { number: GroupNumber }
+
+// The mounts of all the namespaces, and the links between them.
+pub type Snapshots {
+  mounts: NamedIdMap<MountName, Mount>,
+  groups: NamedIdMap<GroupNumber, Group>,
+  children: Groups<Mount, Mount>,
+  peers: Groups<Group, Mount>,
+  slaves: Groups<Group, Mount>,
+}
+  claim are_named_rightly(@mounts)
+  claim @children.joins(@mounts.by_id, @mounts.by_id)
+  claim @peers.joins(@groups.by_id, @mounts.by_id) and @slaves.joins(@groups.by_id, @mounts.by_id)
+
+  // The links say just what the lines did.
+  claim every id: Id<Mount> {
+    if @mounts.get(id) is some(mount) {
+      @children.owner_of(id) == parent_of(@mounts, mount)
+        and is_group(@groups, @peers.owner_of(id), mount.peer_group)
+        and is_group(@groups, @slaves.owner_of(id), mount.slave_of)
+    }
+  }
+
+spec fn are_named_rightly(mounts: NamedIdMap<MountName, Mount>) -> Bool {
+  (every id: Id<Mount> {
+    if mounts.get(id) is some(mount) { mounts.find((mount.namespace, mount.id)) == id }
+  })
+    and every name: MountName {
+      if mounts.find(name) is some(id) {
+        mounts.get(id) is some(mount) and (mount.namespace, mount.id) == name
+      }
+    }
+}
+
+spec fn is_group(
+  groups: NamedIdMap<GroupNumber, Group>,
+  link: Id<Group>?,
+  number: GroupNumber?,
+) -> Bool {
+  if number is some(n) {
+    link is some(id) and groups.find(n) == id and groups.get(id)?.number == n
+  } else {
+    link is none
+  }
+}
+
+// Two lines of one snapshot have the same id, so neither a question nor a parent could name one.
+pub data DuplicateId { mount: Mount }
+
+DuplicateId is Shown {
+  fn text(self) -> LogLine {
+    "snapshot {@mount.namespace}, line {@mount.line_number}: an earlier line has id {@mount.id} too"
+  }
+}
+
+// Links the mounts of any number of namespaces, which can be in any order.
+pub fn Snapshots.of(all: [Mount]) -> Snapshots fails DuplicateId {
+  claim if succeeds {
+    every mount in all { result.get(mount.namespace, mount.id) == mount }
+  }
+
+  claim if succeeds {
+    every namespace: Text {
+      every id: u64 {
+        if result.get(namespace, id) is some(mount) { all.has(mount) }
+      }
+    }
+  }
+
+  mounts = name_mounts(all)
+  var groups = NamedIdMap<GroupNumber, Group>.new()
+  var children = Groups<Mount, Mount>.new()
+  var peers = Groups<Group, Mount>.new(), slaves = Groups<Group, Mount>.new()
+  ids = mounts.by_id.ids()
+  for at, id in ids {
+    invariant are_numbered_rightly(groups)
+    invariant children.joins(mounts.by_id, mounts.by_id)
+    invariant peers.joins(groups.by_id, mounts.by_id) and slaves.joins(groups.by_id, mounts.by_id)
+    invariant every i in 0..at {
+      children.owner_of(ids[i]) == parent_of(mounts, mounts.at(ids[i]))
+        and is_group(groups, peers.owner_of(ids[i]), mounts.at(ids[i]).peer_group)
+        and is_group(groups, slaves.owner_of(ids[i]), mounts.at(ids[i]).slave_of)
+    }
+
+    invariant every i in at..ids.size {
+      children.owner_of(ids[i]) is none
+        and peers.owner_of(ids[i]) is none
+        and slaves.owner_of(ids[i]) is none
+    }
+
+    mount = mounts.at(id)
+    if parent_of(mounts, mount) is some(parent) { children.put(parent, id) }
+    if mount.peer_group is some(number) { peers.put(find_or_add_group(edit groups, number), id) }
+    if mount.slave_of is some(number) { slaves.put(find_or_add_group(edit groups, number), id) }
+  }
+
+  Snapshots { mounts, groups, children, peers, slaves }
+}
+
+spec fn are_numbered_rightly(groups: NamedIdMap<GroupNumber, Group>) -> Bool {
+  every number: GroupNumber {
+    if groups.find(number) is some(id) { groups.get(id)?.number == number }
+  }
+}
+
+fn name_mounts(all: [Mount]) -> NamedIdMap<MountName, Mount> fails DuplicateId {
+  claim if succeeds { are_named_rightly(result) }
+  claim if succeeds {
+    every mount in all {
+      result.find((mount.namespace, mount.id)) is some(id) and result.get(id) == mount
+    }
+  }
+
+  claim if succeeds {
+    every id: Id<Mount> {
+      if result.get(id) is some(mount) { all.has(mount) }
+    }
+  }
+
+  var mounts = NamedIdMap<MountName, Mount>.new()
+  for at, mount in all {
+    invariant are_named_rightly(mounts)
+    invariant every done in all[..at] {
+      mounts.find((done.namespace, done.id)) is some(id) and mounts.get(id) == done
+    }
+
+    invariant every id: Id<Mount> {
+      if mounts.get(id) is some(known) { all[..at].has(known) }
+    }
+
+    if mounts.add((mount.namespace, mount.id), mount) is none { fail DuplicateId { mount } }
+  }
+
+  mounts
+}
+
+// A parent that isn't in the snapshot is no error, since Linux doesn't list the root's parent.
+fn parent_of(mounts: NamedIdMap<MountName, Mount>, mount: Mount) -> Id<Mount>? {
+  mounts.find((mount.namespace, try mount.parent))
+}
+
+fn find_or_add_group(
+  edit groups: NamedIdMap<GroupNumber, Group>,
+  number: GroupNumber,
+) -> Id<Group> {
+  groups.find_or_add_by(number, _ => Group { number })
+}
+
+// Returns the mount that has this id in this namespace.
+pub fn Snapshots.get(self, namespace: Str, id: u64) -> read Mount? {
+  @mounts.get(try @mounts.find((copy namespace, id)))
+}
