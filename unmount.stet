@@ -2,6 +2,8 @@
 
 pub module
 
+part reach, lemmas
+
 import idmap { Groups, Id, IdMap, NamedIdMap }
 import ./snapshot { GroupNumber, Mount }
 

@@ -18,3 +18,42 @@ test "an id can't be used twice in one namespace" {
   expect snapshots_of([("web", "1 - / - - idle\n1 - /a - - busy")]) fails DuplicateId(error)
     and "{error}" == "snapshot web, line 2: an earlier line has id 1 too"
 }
+
+fn name_of(mount: Mount) -> Text { "{mount.namespace}:{mount.id}" }
+
+fn reach_of(snapshots: Snapshots, namespace: Str, id: u64) -> Text {
+  snapshots.reach(namespace, id).map(name_of).join(" ")
+}
+
+// Group 1 is the master of group 2, which is the master of group 3. Group 4 is unrelated.
+fn three_levels() -> Snapshots {
+  snapshots_of([
+    ("host", "1 - /data 1 - idle\n2 - /private - - idle\n3 - /other 4 - idle"),
+    ("web", "1 - /data 1 - idle\n2 - /plain-slave - 1 idle\n3 - /other 4 - idle"),
+    ("pod", "1 - /shared-slave 2 1 idle\n2 - /its-peer 2 - idle"),
+    ("job", "1 - /nested 3 2 idle\n2 - /leaf - 3 idle"),
+  ])
+}
+
+test "an unmount reaches peers, slaves, their peers and their slaves" {
+  expect reach_of(three_levels(), "host", 1) == "host:1 web:1 web:2 pod:1 pod:2 job:1 job:2"
+  expect reach_of(three_levels(), "web", 1) == "web:1 host:1 web:2 pod:1 pod:2 job:1 job:2"
+}
+
+test "a private mount goes alone" { expect reach_of(three_levels(), "host", 2) == "host:2" }
+
+test "a slave reaches neither its master nor its master's other slaves" {
+  expect reach_of(three_levels(), "web", 2) == "web:2"
+  expect reach_of(three_levels(), "pod", 1) == "pod:1 pod:2 job:1 job:2"
+}
+
+test "slaves of a group that no snapshot shows aren't peers" {
+  snapshots = snapshots_of([("web", "1 - /a - 9 idle\n2 - /b - 9 idle")])
+  expect reach_of(snapshots, "web", 1) == "web:1"
+}
+
+test "a mount that isn't in the snapshots has no reach" {
+  expect three_levels().reach("host", 9) fails UnknownMount(error)
+    and "{error}" == "there is no mount 9 in namespace host"
+  expect three_levels().reach("db", 1) fails UnknownMount { namespace: "db", id: 1 }
+}
