@@ -30,22 +30,39 @@ UnknownMount is Shown {
   fn text(self) -> LogLine { "there is no mount {@id} in namespace {@namespace}" }
 }
 
-// Returns every copy that unmounting this mount would remove. The mount itself is first, and each
-// other copy comes after one that propagates to it.
-pub fn Snapshots.reach(self, namespace: Str, id: u64) -> List<Mount> fails UnknownMount {
-  claim fails == (@get(namespace, id) is none)
+// Returns every copy that unmounting this mount would remove, starting with the mount itself. It
+// refuses if any of them is busy or covered.
+pub fn Snapshots.reach(self, namespace: Str, id: u64) -> List<Mount> fails UnknownMount | Refusal {
+  claim (fails UnknownMount(_)) == (@get(namespace, id) is none)
+
+  // A reach is exactly the mounts that a chain leads to, and none of them is in use.
   claim if succeeds and @get(namespace, id) is some(asked) {
     result.first() == asked and every mount: Mount { result.has(mount) == @leads_to(asked, mount) }
   }
 
+  claim if succeeds { result.all_distinct(mount => mount) }
   claim if succeeds {
-    every j in 0..result.size {
-      every i in 0..j { result[i] != result[j] }
-    }
+    every mount in result { not mount.is_busy and not @is_covered(mount) }
+  }
+
+  // A refusal names all of the copies that are in use, and gives the true reasons.
+  claim if fails Refusal(refusal) and @get(namespace, id) is some(asked) {
+    refusal.blockers.size >= 1
+      and (every blocker in refusal.blockers {
+        @leads_to(asked, blocker.mount) and @explains(blocker)
+      })
+      and every mount: Mount {
+        if @leads_to(asked, mount) and (mount.is_busy or @is_covered(mount)) {
+          any blocker in refusal.blockers { blocker.mount == mount }
+        }
+      }
   }
 
   start = @mounts.find((copy namespace, id)) else fail UnknownMount { namespace, id }
-  @copies_of(start).map(copy_id => @mounts.at(copy_id))
+  copies = @copies_of(start)
+  blockers = copies.filter_map(copy_id => @blocker_at(copy_id))
+  if not blockers.is_empty() { fail Refusal { blockers } }
+  copies.map(copy_id => @mounts.at(copy_id))
 }
 
 // Searches breadth first. Each group is visited once, so the time is linear in the copies found.
@@ -62,9 +79,7 @@ fn Snapshots.copies_of(self, start: Id<Mount>) -> List<Id<Mount>> {
     }
   }
 
-  claim every j in 0..result.size {
-    every i in 0..j { result[i] != result[j] }
-  }
+  claim result.all_distinct(id => id)
 
   var found: List<Id<Mount>> = [start]
   var seen = Set<Id<Mount>>(), visited = Set<Id<Group>>()
@@ -73,9 +88,7 @@ fn Snapshots.copies_of(self, start: Id<Mount>) -> List<Id<Mount>> {
   while next < found.size {
     invariant next <= found.size and found.first() == start
     invariant every id: Id<Mount> { seen.has(id) == found.has(id) }
-    invariant every j in 0..found.size {
-      every i in 0..j { found[i] != found[j] }
-    }
+    invariant found.all_distinct(id => id)
 
     invariant every id in found {
       @mounts.has(id) and @leads_to(@mounts.at(start), @mounts.at(id))
@@ -120,16 +133,12 @@ spec fn Snapshots.receives(self, group: Id<Group>, id: Id<Mount>) -> Bool {
 
 fn add_unseen(edit found: List<Id<Mount>>, edit seen: Set<Id<Mount>>, ids: [Id<Mount>]) {
   proved require every id: Id<Mount> { seen.has(id) == found.has(id) }
-  proved require every j in 0..found.size {
-    every i in 0..j { found[i] != found[j] }
-  }
+  proved require found.all_distinct(id => id)
 
   claim found.size >= old found.size and found[..old found.size] == old found
   claim every id: Id<Mount> { seen.has(id) == found.has(id) }
   claim every id: Id<Mount> { seen.has(id) == ((old seen).has(id) or ids.has(id)) }
-  claim every j in 0..found.size {
-    every i in 0..j { found[i] != found[j] }
-  }
+  claim found.all_distinct(id => id)
 
   for id in ids {
     if seen.add(id) { found.push(id) }

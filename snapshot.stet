@@ -22,10 +22,11 @@ pub data Mount {
   is_busy: Bool,
 } where parent != id
 
+// Names the mount within its namespace. A mount point with unusual characters is quoted.
+internal fn Mount.label(self) -> LogLine { "mount {@id} at {@mount_point.utf8_lossy()}" }
+
 Mount is Shown {
-  fn text(self) -> LogLine {
-    "mount {@id} at {@mount_point.utf8_lossy()} in namespace {@namespace}"
-  }
+  fn text(self) -> LogLine { "{@label()} in namespace {@namespace}" }
 }
 
 pub table Problem   | message: Str {

@@ -2,7 +2,7 @@
 
 pub module
 
-part reach, lemmas
+part reach, refusal, lemmas
 
 import idmap { Groups, Id, IdMap, NamedIdMap }
 import ./snapshot { GroupNumber, Mount }

@@ -57,3 +57,45 @@ test "a mount that isn't in the snapshots has no reach" {
     and "{error}" == "there is no mount 9 in namespace host"
   expect three_levels().reach("db", 1) fails UnknownMount { namespace: "db", id: 1 }
 }
+
+fn refusal_of(snapshots: Snapshots, namespace: Str, id: u64) -> Text? {
+  _ = snapshots.reach(namespace, id) catch Refusal(refusal) { return "{refusal}" }
+  none
+}
+
+test "a busy or covered mount can't be unmounted" {
+  snapshots = snapshots_of([("web", "3 2 /b/c - - idle\n1 - /a - - busy\n2 - /b - - idle")])
+  expect refusal_of(snapshots, "web", 1) == "mount 1 at /a in namespace web is busy"
+  expect refusal_of(snapshots, "web", 2)
+    == "mount 2 at /b in namespace web is covered by mount 3 at /b/c"
+  expect reach_of(snapshots, "web", 3) == "web:3"
+}
+
+test "a refusal explains every copy that's in the way, in any namespace" {
+  snapshots = snapshots_of([
+    ("host", "1 - /data 1 - idle"),
+    ("web", "1 - /data 2 1 busy\n2 1 /data - - idle\n3 1 /data/x - - busy"),
+    ("job", "1 - /in - 2 busy"),
+  ])
+
+  expect refusal_of(snapshots, "host", 1) == """
+    mount 1 at /data in namespace web is busy, and covered by mount 2 at /data, mount 3 at /data/x
+    mount 1 at /in in namespace job is busy
+    """
+}
+
+test "a busy parent or master doesn't stand in a slave's way" {
+  snapshots = snapshots_of([("web", "1 - / 1 - busy\n2 1 /a - 1 idle")])
+  expect reach_of(snapshots, "web", 2) == "web:2"
+}
+
+test "a child covers only the parent in its own namespace" {
+  snapshots = snapshots_of([("host", "1 - /a - - idle"), ("web", "2 1 /a/b - - idle")])
+  expect reach_of(snapshots, "host", 1) == "host:1"
+}
+
+test "a child covers its parent even if it's a copy too" {
+  snapshots = snapshots_of([("web", "1 - /a 1 - idle\n2 1 /a/b 1 - idle")])
+  expect refusal_of(snapshots, "web", 2)
+    == "mount 1 at /a in namespace web is covered by mount 2 at /a/b"
+}

@@ -1,0 +1,58 @@
+// Why an unmount is refused.
+
+part of unmount
+
+// A copy that can't be unmounted, because `mount.is_busy`, or it has child mounts, or both.
+pub data Blocker { mount: Mount, covered_by: List<Mount> }
+
+Blocker is Shown {
+  fn text(self) -> Text {
+    if @covered_by.is_empty() { return "{@mount} is busy" }
+    reason = if @mount.is_busy { "busy, and covered" } else { "covered" }
+    "{@mount} is {reason} by {@covered_by.map(child => "{child.label()}").join(", ")}"
+  }
+}
+
+// Every copy that stands in the way of an unmount. As text, it has a line for each.
+pub data Refusal { blockers: List<Blocker> }
+
+Refusal is Shown {
+  fn text(self) -> Text { @blockers.map(blocker => "{blocker}").join("\n") }
+}
+
+spec fn Snapshots.covers(self, child: Mount, mount: Mount) -> Bool {
+  @holds(child) and child.namespace == mount.namespace and child.parent == mount.id
+}
+
+spec fn Snapshots.is_covered(self, mount: Mount) -> Bool {
+  any child: Mount { @covers(child, mount) }
+}
+
+// True if the blocker's mount is busy or covered, and the blocker lists exactly its children.
+spec fn Snapshots.explains(self, blocker: Blocker) -> Bool {
+  (blocker.mount.is_busy or blocker.covered_by.size >= 1) and every child: Mount {
+    blocker.covered_by.has(child) == @covers(child, blocker.mount)
+  }
+}
+
+fn Snapshots.blocker_at(self, id: Id<Mount>) -> Blocker? {
+  require @mounts.has(id)
+  claim if result is some(blocker) {
+    blocker.mount == @mounts.at(id) and @explains(blocker)
+  } else {
+    not @mounts.at(id).is_busy and not @is_covered(@mounts.at(id))
+  }
+
+  mount = @mounts.at(id)
+  children = @children.members_of(id)
+  prove every child: Mount {
+    if @covers(child, mount) {
+      @mounts.find((child.namespace, child.id)) is some(child_id)
+        and @children.owner_of(child_id) == id
+        and children.has(child_id)
+    }
+  }
+
+  if not mount.is_busy and children.is_empty() { return none }
+  Blocker { mount, covered_by: children.map(child => @mounts.at(child)) }
+}
