@@ -42,3 +42,33 @@ proof fn chains_stay_inside(snapshots: Snapshots, ids: [Id<Mount>], start: Id<Mo
 
   if steps > 0 { chains_stay_inside(snapshots, ids, start, steps - 1) }
 }
+
+proof fn never_leads_to_master(snapshots: Snapshots, slave: Mount) {
+  require snapshots.holds(slave)
+  claim every mount: Mount {
+    if slave.slave_of is some(master) and snapshots.leads_to(slave, mount) {
+      mount.peer_group != master
+    }
+  }
+
+  prove every steps: Steps { snapshots.stays_below_master(slave, steps.count) } by {
+    ranks_never_fall(snapshots, slave, steps.count)
+  }
+}
+
+spec fn Snapshots.stays_below_master(self, slave: Mount, steps: Int) -> Bool {
+  every mount: Mount {
+    if @leads_within(slave, mount, steps)
+        and slave.slave_of is some(master)
+        and mount.peer_group is some(group) {
+      @ranks.get(master) is some(above) and @ranks.get(group) is some(below) and above < below
+    }
+  }
+}
+
+proof fn ranks_never_fall(snapshots: Snapshots, slave: Mount, steps: Int) {
+  require snapshots.holds(slave)
+  claim snapshots.stays_below_master(slave, steps)
+
+  if steps > 0 { ranks_never_fall(snapshots, slave, steps - 1) }
+}

@@ -45,6 +45,11 @@ pub fn Snapshots.reach(self, namespace: Str, id: u64) -> List<Mount> fails Unkno
     every mount in result { not mount.is_busy and not @is_covered(mount) }
   }
 
+  // A slave never reaches a member of the group that it's a slave of.
+  claim if succeeds and @get(namespace, id)?.slave_of is some(master) {
+    every mount in result { mount.peer_group != master }
+  }
+
   // A refusal names all of the copies that are in use, and gives the true reasons.
   claim if fails Refusal(refusal) and @get(namespace, id) is some(asked) {
     refusal.blockers.size >= 1
@@ -60,6 +65,7 @@ pub fn Snapshots.reach(self, namespace: Str, id: u64) -> List<Mount> fails Unkno
 
   start = @mounts.find((copy namespace, id)) else fail UnknownMount { namespace, id }
   copies = @copies_of(start)
+  proof never_leads_to_master(self, @mounts.at(start))
   blockers = copies.filter_map(copy_id => @blocker_at(copy_id))
   if not blockers.is_empty() { fail Refusal { blockers } }
   copies.map(copy_id => @mounts.at(copy_id))

@@ -39,6 +39,9 @@ pub table Problem   | message: Str {
   bad_peer_group    | "the peer group is neither a number from 1 up nor -"
   bad_slave_of      | "the group that it's a slave of is neither a number from 1 up nor -"
   bad_state         | "the state is neither busy nor idle"
+  duplicate_id      | "an earlier line has the same id"
+  parent_loop       | "the mount is its own ancestor"
+  master_loop       | "the mount's peer group is a slave of itself, directly or through other groups"
 }
 
 pub data BadLine { namespace: Text, line_number: Int, problem: Problem }
@@ -48,6 +51,11 @@ BadLine is Shown {
     place: LogLine = "snapshot {@namespace}, line {@line_number}"
     "{place}: {@problem.message}"
   }
+}
+
+// Blames the line that this mount came from.
+internal fn Mount.bad_line(self, problem: Problem) -> BadLine {
+  BadLine { namespace: @namespace, line_number: @line_number, problem }
 }
 
 // Reads the mounts of one namespace. Blank lines and lines that begin with # are skipped.

@@ -5,7 +5,8 @@ pub module
 part reach, refusal, lemmas
 
 import idmap { Groups, Id, IdMap, NamedIdMap }
-import ./snapshot { GroupNumber, Mount }
+import ./loops
+import ./snapshot { BadLine, GroupNumber, Mount }
 
 // An id only has to be unique in its namespace, but a group's number is the same in all of them.
 type MountName = (Text, u64)
@@ -19,6 +20,7 @@ pub type Snapshots {
   children: Groups<Mount, Mount>,
   peers: Groups<Group, Mount>,
   slaves: Groups<Group, Mount>,
+  ranks: ProofOnly<Map<GroupNumber, Int>>,
 }
   claim are_named_rightly(@mounts)
   claim @children.joins(@mounts.by_id, @mounts.by_id)
@@ -31,6 +33,11 @@ pub type Snapshots {
         and is_group(@groups, @peers.owner_of(id), mount.peer_group)
         and is_group(@groups, @slaves.owner_of(id), mount.slave_of)
     }
+  }
+
+  // No group is its own master, at any distance.
+  claim every id: Id<Mount> {
+    if @mounts.get(id) is some(mount) { loops.is_below_master(@ranks, mount) }
   }
 
 spec fn are_named_rightly(mounts: NamedIdMap<MountName, Mount>) -> Bool {
@@ -56,17 +63,8 @@ spec fn is_group(
   }
 }
 
-// Two lines of one snapshot have the same id, so neither a question nor a parent could name one.
-pub data DuplicateId { mount: Mount }
-
-DuplicateId is Shown {
-  fn text(self) -> LogLine {
-    "snapshot {@mount.namespace}, line {@mount.line_number}: an earlier line has id {@mount.id} too"
-  }
-}
-
 // Links the mounts of any number of namespaces, which can be in any order.
-pub fn Snapshots.of(all: [Mount]) -> Snapshots fails DuplicateId {
+pub fn Snapshots.of(all: [Mount]) -> Snapshots fails BadLine {
   claim if succeeds {
     every mount in all { result.get(mount.namespace, mount.id) == mount }
   }
@@ -80,6 +78,8 @@ pub fn Snapshots.of(all: [Mount]) -> Snapshots fails DuplicateId {
   }
 
   mounts = name_mounts(all)
+  loops.check_parents(all)
+  ranks = loops.rank_groups(all)
   var groups = NamedIdMap<GroupNumber, Group>.new()
   var children = Groups<Mount, Mount>.new()
   var peers = Groups<Group, Mount>.new(), slaves = Groups<Group, Mount>.new()
@@ -106,7 +106,7 @@ pub fn Snapshots.of(all: [Mount]) -> Snapshots fails DuplicateId {
     if mount.slave_of is some(number) { slaves.put(find_or_add_group(edit groups, number), id) }
   }
 
-  Snapshots { mounts, groups, children, peers, slaves }
+  Snapshots { mounts, groups, children, peers, slaves, ranks: proof_only(ranks) }
 }
 
 spec fn are_numbered_rightly(groups: NamedIdMap<GroupNumber, Group>) -> Bool {
@@ -115,7 +115,7 @@ spec fn are_numbered_rightly(groups: NamedIdMap<GroupNumber, Group>) -> Bool {
   }
 }
 
-fn name_mounts(all: [Mount]) -> NamedIdMap<MountName, Mount> fails DuplicateId {
+fn name_mounts(all: [Mount]) -> NamedIdMap<MountName, Mount> fails BadLine {
   claim if succeeds { are_named_rightly(result) }
   claim if succeeds {
     every mount in all {
@@ -140,7 +140,7 @@ fn name_mounts(all: [Mount]) -> NamedIdMap<MountName, Mount> fails DuplicateId {
       if mounts.get(id) is some(known) { all[..at].has(known) }
     }
 
-    if mounts.add((mount.namespace, mount.id), mount) is none { fail DuplicateId { mount } }
+    if mounts.add((mount.namespace, mount.id), mount) is none { fail mount.bad_line(:duplicate_id) }
   }
 
   mounts

@@ -15,8 +15,33 @@ test "an id names a different mount in each namespace" {
 }
 
 test "an id can't be used twice in one namespace" {
-  expect snapshots_of([("web", "1 - / - - idle\n1 - /a - - busy")]) fails DuplicateId(error)
-    and "{error}" == "snapshot web, line 2: an earlier line has id 1 too"
+  expect snapshots_of([("web", "1 - / - - idle\n1 - /a - - busy")]) fails BadLine {
+    namespace: "web",
+    line_number: 2,
+    problem: :duplicate_id,
+  }
+}
+
+test "parents can't form a loop, and the line that's blamed is part of it" {
+  expect snapshots_of([
+    ("web", "1 2 /c - - idle\n2 3 /a - - idle\n3 2 /b - - idle"),
+  ]) fails BadLine { namespace: "web", line_number: 2 | 3, problem: :parent_loop }
+  expect snapshots_of([("host", "1 2 / - - idle"), ("web", "2 1 / - - idle")]) succeeds
+}
+
+test "a mount can't be a slave of its own group" {
+  expect snapshots_of([("web", "1 - / 5 5 idle")]) fails BadLine {
+    namespace: "web",
+    line_number: 1,
+    problem: :master_loop,
+  }
+}
+
+test "masters can't form a loop across namespaces" {
+  expect snapshots_of([
+    ("host", "1 - / 9 1 idle\n2 - / 1 2 idle"),
+    ("web", "\n1 - / 2 1 idle"),
+  ]) fails BadLine { line_number: 2, problem: :master_loop, .. }
 }
 
 fn name_of(mount: Mount) -> Text { "{mount.namespace}:{mount.id}" }
