@@ -4,9 +4,11 @@ pub module
 
 part reach, refusal, lemmas
 
+import grants
 import idmap { Groups, Id, IdMap, NamedIdMap }
+import io
 import ./loops
-import ./snapshot { BadLine, GroupNumber, Mount }
+import ./snapshot { BadLine, GroupNumber, Mount, parse_snapshot }
 
 // An id only has to be unique in its namespace, but a group's number is the same in all of them.
 type MountName = (Text, u64)
@@ -61,6 +63,17 @@ spec fn is_group(
   } else {
     link is none
   }
+}
+
+// Reads a folder that has one snapshot for each namespace, which is named by its file.
+//
+// Nothing in the folder is skipped, since a snapshot that was left out might hold a busy copy. So
+// a subfolder or an unreadable file fails the call.
+pub fn Snapshots.load(folder: grants.Readable) -> Snapshots fails io.Error | BadLine
+    uses files.read {
+  var mounts = List<Mount>()
+  for name in folder.list_names(".") { mounts.append(parse_snapshot(name, folder.read(name))) }
+  Snapshots.of(mounts)
 }
 
 // Links the mounts of any number of namespaces, which can be in any order.

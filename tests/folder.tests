@@ -1,0 +1,54 @@
+import grants
+import io
+import system { FakeDisk }
+import ../snapshot { BadLine }
+import ../unmount { Refusal, Snapshots, UnknownMount }
+
+fn disk_with_snapshots() -> FakeDisk {
+  var disk = FakeDisk.new()
+  disk.write_file("host", "1 - / - - busy\n2 1 /data 7 - idle\n")
+  disk.write_file("web", "1 - / - - busy\n5 1 /srv - 7 idle\n")
+  disk
+}
+
+with Fs, Disk, FileInfo, FileControl = disk_with_snapshots()
+
+fn load() -> Snapshots { Snapshots.load(grants.fake_folder().readable) }
+
+test "each file is a namespace" {
+  expect load().reach("host", 2).map(mount => "{mount}")
+    == ["mount 2 at /data in namespace host", "mount 5 at /srv in namespace web"]
+}
+
+test "a hidden file is a snapshot too" {
+  Fs.write_file(".job", "3 - /in - 7 busy")
+  expect load().reach("host", 2) fails Refusal(refusal)
+    and "{refusal}" == "mount 3 at /in in namespace .job is busy"
+}
+
+test "an empty folder has no mounts" {
+  Fs.files.clear()
+  expect load().reach("host", 2) fails UnknownMount(_)
+}
+
+test "a bad line is named by its file" {
+  Fs.write_file("job", "1 - / - - idle\n2 1 /in - 7 bu")
+  expect load() fails BadLine { namespace: "job", line_number: 2, problem: :bad_state }
+}
+
+test "a subfolder isn't skipped" {
+  Fs.write_file("more/job", "3 - /in - 7 busy")
+  expect load() fails io.Error { path: "more", reason: :is_folder, .. }
+}
+
+test "a file that can't be read isn't skipped" {
+  Fs.denied.push("web")
+  expect load() fails io.Error { path: "web", reason: :denied, .. }
+}
+
+test "a failing disk never gives a smaller reach" {
+  simulate(() => {
+    snapshots = load() catch io.Error(_) { return }
+    expect snapshots.reach("host", 2).size == 2
+  })
+}
