@@ -1,0 +1,58 @@
+#!/bin/sh
+# Runs the demo on real folders: the sample, ones with odd entries, and very large ones.
+set -e
+
+work=$(mktemp -d)
+trap 'rm -r "$work"' EXIT
+stet build demo/main.stet -o "$work/demo"
+
+# Takes the expected exit code and then the demo's arguments, and saves what it prints.
+run() {
+  expected=$1
+  shift
+  code=0
+  timeout 60 "$work/demo" "$@" > "$work/printed" 2>&1 || code=$?
+  if [ "$code" != "$expected" ]; then
+    echo "demo $*: exited with $code, and not $expected"
+    head "$work/printed"
+    exit 1
+  fi
+}
+
+run 0 demo/snapshots host 21
+diff - "$work/printed" <<'END'
+Would remove:
+mount 21 at /srv/data in namespace host
+mount 41 at /data in namespace web
+mount 61 at /mnt/source in namespace backup
+mount 62 at /mnt/mirror in namespace backup
+END
+
+run 3 demo/snapshots host 22
+diff - "$work/printed" <<'END'
+Refused:
+mount 63 at /mnt/logs in namespace backup is covered by mount 64 at /mnt/logs/old
+mount 42 at /var/log/app in namespace web is busy
+END
+
+# A pipe mustn't hang the load, and a link mustn't lead out of the folder.
+mkdir "$work/odd"
+echo "1 - / 1 - idle" | tee "$work/outside" > "$work/odd/host"
+mkfifo "$work/odd/entry"
+run 1 "$work/odd" host 1
+grep -q "it's a pipe" "$work/printed"
+rm "$work/odd/entry"
+ln -s ../outside "$work/odd/entry"
+run 1 "$work/odd" host 1
+grep -q "access is denied" "$work/printed"
+
+# A search that was recursive or quadratic wouldn't finish these.
+size=300000
+mkdir "$work/masters" "$work/peers"
+seq $size | awk '{ print $1, "-", "/m", $1 + 1, $1, "idle" }' > "$work/masters/host"
+run 0 "$work/masters" host 1
+[ "$(grep -c '^mount' "$work/printed")" = $size ]
+
+seq $size | awk '{ print $1, $1 + 1, "/m", 1, "-", "idle" }' > "$work/peers/host"
+run 3 "$work/peers" host 1
+[ "$(grep -c 'is covered' "$work/printed")" = $((size - 1)) ]
