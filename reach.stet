@@ -33,6 +33,8 @@ UnknownMount is Shown {
 // Returns every copy that unmounting this mount would remove, starting with the mount itself. It
 // refuses if any of them is busy or covered.
 pub fn Snapshots.reach(self, namespace: Str, id: u64) -> List<Mount> fails UnknownMount | Refusal {
+  claim never panics
+  claim terminates
   claim (fails UnknownMount(_)) == (@get(namespace, id) is none)
 
   // A reach is exactly the mounts that a chain leads to, and none of them is in use.
@@ -92,6 +94,7 @@ fn Snapshots.copies_of(self, start: Id<Mount>) -> List<Id<Mount>> {
   seen.add(start)
   var next = 0
   while next < found.size {
+    decreases @mounts.by_id.size() - next
     invariant next <= found.size and found.first() == start
     invariant every id: Id<Mount> { seen.has(id) == found.has(id) }
     invariant found.all_distinct(id => id)
@@ -110,6 +113,7 @@ fn Snapshots.copies_of(self, start: Id<Mount>) -> List<Id<Mount>> {
       }
     }
 
+    proof pigeonhole_in_range(found, id => @mounts.by_id.position_of(id), 0, @mounts.by_id.size())
     from = found[next]
     next += 1
     group = @peers.owner_of(from) else continue
