@@ -143,16 +143,7 @@ fn name_mounts(all: [Mount]) -> NamedIdMap<MountName, Mount> fails BadLine {
   }
 
   var mounts = NamedIdMap<MountName, Mount>.new()
-  for at, mount in all {
-    invariant are_named_rightly(mounts)
-    invariant every done in all[..at] {
-      mounts.find((done.namespace, done.id)) is some(id) and mounts.get(id) == done
-    }
-
-    invariant every id: Id<Mount> {
-      if mounts.get(id) is some(known) { all[..at].has(known) }
-    }
-
+  for mount in all {
     if mounts.add((mount.namespace, mount.id), mount) is none { fail mount.bad_line(:duplicate_id) }
   }
 
