@@ -3,9 +3,9 @@
 ## Open questions about the spec
 - **Whose group does an unmount follow?** SPEC.md says the mount's own, and so does this package.
   Linux follows the group of the mount's *parent*, and removes what's mounted at the same place
-  under each of the parent's peers and slaves. The two agree on copies of a shared mount that were
-  made by propagation. They can differ otherwise: a bind mount elsewhere is in the reach here though
-  Linux keeps it, and Linux removes a copy that was later made private though it isn't in the reach.
+  under each of the parent's peers and slaves. The two usually agree on copies that propagation
+  made. But a bind mount elsewhere is in the reach though Linux would keep it, and a copy that was
+  later made private isn't in the reach though Linux would remove it.
 - **Does the reach go on to the slaves of slaves?** SPEC.md lists "its peers, the slaves of its
   group, and their peers in turn", and also speaks of chains. Chains are followed to any depth.
 - **Which child mounts cover a copy?** Any child does, wherever it's mounted, even one that is
@@ -19,3 +19,15 @@
    one such copy, and blames no other mount.
 5. A line gives a mount that isn't its own parent, or else an error that names the line.
 6. No snapshot is left out silently, and nothing in the folder is changed.
+
+## Other rules
+- Every entry in the folder is read as a snapshot, even a hidden one. A subfolder, a pipe, an
+  unreadable file or a link that leads out of the folder fails the load.
+- An empty file is a namespace with no mounts.
+- One bad line fails the whole load. So does an id that's used twice in a file, a loop of parents,
+  or a group that is its own master at any distance. The error names one of the lines at fault.
+- A parent needn't be in its snapshot, and a master group needn't have a member in any. Such a
+  group's slaves don't reach each other.
+- Peers may name different masters. An unmount that reaches one of them reaches them all.
+- A mount point is kept as bytes and isn't normalized. Messages quote an unusual one, and show
+  U+FFFD for bytes that aren't UTF-8.

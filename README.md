@@ -1,2 +1,81 @@
 # unmount
-A package that works out, from snapshots of mount trees, which copies one unmount would remove.
+A package that works out, from snapshots of mount trees, every copy that one unmount would remove:
+the mount itself, its peers, the slaves of its group, and their peers and slaves in turn. It
+refuses, and says why, if any copy is busy or has child mounts. It never unmounts anything.
+
+It follows the mount's own peer group, where Linux follows the parent's. NOTES.md says when the two
+can differ.
+
+## Using it
+Add it with `stet add PATH_TO_THIS_FOLDER local/unmount`. In your package.stet, put
+`may use files.read` under its entry, and `may read snapshots` under your program's `limits`. It
+reads only the folder that you hand it.
+
+```stet
+import grants
+import local/unmount { Refusal, Snapshots }
+
+fn main() {
+  snapshots = Snapshots.load(grants.readable("snapshots"))
+  copies = snapshots.reach("host", 21) catch Refusal(refusal) {
+    Console.print("{refusal}")
+    return
+  }
+
+  for mount in copies { Console.print("{mount}") }
+}
+```
+
+| Call | Returns | Fails with |
+|-|-|-|
+| `Snapshots.load(folder)` | The snapshots in a folder | `io.Error`, `BadLine` |
+| `Snapshots.of(mounts)` | The same, from mounts that you already have | `BadLine` |
+| `snapshots.reach(namespace, id)` | The copies, starting with that mount | `Refusal`, `UnknownMount` |
+| `snapshots.get(namespace, id)` | One mount, or none | |
+| `parse_snapshot(namespace, contents)` | One file's mounts | `BadLine` |
+| `parse_line(namespace, line_number, line)` | One mount | `BadLine` |
+
+The last two, `Mount` and `BadLine` are in the module `local/unmount/snapshot`. A `Refusal` has
+`blockers`, each with its `mount` and the mounts that it's `covered_by`.
+
+To try the demo:
+
+    stet build demo/main.stet -o tmp/demo
+    tmp/demo demo/snapshots host 21    # four copies, in three namespaces
+    tmp/demo demo/snapshots host 22    # refused: one copy is covered, and one is busy
+
+## Snapshots
+Each file in the folder is one namespace, and gives it its name. A line has six fields, separated by
+spaces or tabs. Blank lines and lines that begin with `#` are skipped.
+
+    # id  parent  mount point    peer group  slave of  state
+    60    -       /              -           -         busy
+    61    60      /mnt/my\040db  9           7         idle
+
+- `-` means no parent, or no group.
+- An id is unique within its file, and a parent is an id in the same file.
+- Groups are numbered from 1, and a number means the same group in every file.
+- A mount point begins with `/`. White space and backslashes in it are written in octal, as in
+  /proc/PID/mountinfo.
+- The state is `busy` if something holds the mount open, and otherwise `idle`.
+
+Loading two million mounts takes about 2 seconds and 1.3 GB. A question then takes time in
+proportion to the copies and children that it finds.
+
+## What's proved
+- A reach starts with the mount that was asked about. It has every mount that a propagation chain
+  leads to, once each, and no other.
+- A reach is returned only if none of its copies is busy or covered.
+- A refusal names at least one copy. It names all the busy or covered ones and no other mount, and
+  lists exactly the children of each.
+- A question about a mount in the snapshots always ends in a reach or a refusal, without a panic.
+- `Snapshots.of` keeps every mount that it's given, and adds none.
+- `parse_line` never panics. It gives a mount that isn't its own parent, or else an error with the
+  namespace and line number that it was given.
+
+A slave never reaches a member of its master's group. That's proved from an ordering of the groups,
+and the ordering is checked each time that snapshots are loaded.
+
+These are only tested: that each field is read correctly, that lines are counted correctly, that
+every file is loaded, that valid snapshots are accepted and loops of parents aren't, and the wording
+of messages. The tests also compare reaches, refusals and errors with a slow model.
