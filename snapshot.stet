@@ -6,6 +6,8 @@
 
 pub module
 
+part format
+
 // Linux numbers peer groups from 1. A tool that wrote 0 for "none" would make peers of all its
 // private mounts, so 0 is refused.
 pub type GroupNumber = u64 where it >= 1
@@ -73,6 +75,7 @@ fn is_comment_or_blank(line: [u8]) -> Bool { line.trim().first() is none | some(
 // Reads one mount. `namespace` and `line_number` say where the line came from.
 pub fn parse_line(namespace: Str, line_number: Int, line: [u8]) -> Mount fails BadLine {
   claim never panics
+  claim terminates
   claim if succeeds { result.parent != result.id }
   claim if succeeds {
     result.namespace == namespace and result.line_number == line_number
@@ -81,6 +84,10 @@ pub fn parse_line(namespace: Str, line_number: Int, line: [u8]) -> Mount fails B
   claim if fails error {
     error.namespace == namespace and error.line_number == line_number
   }
+
+  // The mount is the one that's written, and a line is refused just when it has a fault.
+  claim if succeeds { describes(line, result) and is_well_formed(line) }
+  claim if fails error { has_problem(line, error.problem) }
 
   parse_fields(namespace, line_number, line.words().list()) catch problem {
     fail BadLine { namespace, line_number, problem }
@@ -124,10 +131,26 @@ fn parse_is_busy(field: [u8]) -> Bool fails Problem {
 
 // Undoes the escapes that /proc/PID/mountinfo uses, such as \040 for a space.
 fn parse_mount_point(field: [u8]) -> List<u8> fails Problem {
+  claim if succeeds { field.starts_with("/") and unescaped(field) == result }
+  claim if fails problem {
+    if field.starts_with("/") {
+      problem == :bad_escape and unescaped(field) is none
+    } else {
+      problem == :relative_path
+    }
+  }
+
   if not field.starts_with("/") { fail :relative_path }
 
   var path = List<u8>(), at = 0
   while at < field.size {
+    invariant 0 <= at <= field.size
+    invariant if unescaped(field[at..]) is some(rest) {
+      unescaped(field) == path + rest
+    } else {
+      unescaped(field) is none
+    }
+
     if field[at] == '\\' {
       path.push(octal_byte(field, at + 1) else fail :bad_escape)
       at += 4
