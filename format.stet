@@ -3,6 +3,34 @@
 
 part of snapshot
 
+// True if there's one mount for each line that's neither blank nor a comment, in the same order.
+spec fn are_mounts_of(namespace: Str, lines: [List<u8>], mounts: [Mount]) -> Bool {
+  (every mount in mounts { mount.namespace == namespace and is_read_from(lines, mount) })
+    and (every index in 0..lines.size {
+      is_skipped(lines[index]) or any mount in mounts { mount.line_number == index + 1 }
+    })
+    and every at in 1..mounts.size { mounts[at - 1].line_number < mounts[at].line_number }
+}
+
+internal spec fn is_read_from(lines: [List<u8>], mount: Mount) -> Bool {
+  line = lines.get(mount.line_number - 1) else return false
+  not is_skipped(line) and is_well_formed(line) and describes(line, mount)
+}
+
+// True if the error names the first line that has a fault, and a fault that it has.
+internal spec fn is_first_fault(lines: [List<u8>], error: BadLine) -> Bool {
+  line = lines.get(error.line_number - 1) else return false
+  not is_skipped(line)
+    and has_problem(line, error.problem)
+    and every index in 0..error.line_number - 1 {
+      is_skipped(lines[index]) or is_well_formed(lines[index])
+    }
+}
+
+internal spec fn is_skipped(line: [u8]) -> Bool {
+  line.first_where(byte => not byte.is_space()) is none | some('#')
+}
+
 // True if each of the mount's six fields is the one that's written in the line.
 spec fn describes(line: [u8], mount: Mount) -> Bool {
   [id, parent, path, peer_group, slave_of, state] = line.word_list() else return false

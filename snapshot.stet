@@ -62,8 +62,17 @@ internal fn Mount.bad_line(self, problem: Problem) -> BadLine {
 
 // Reads the mounts of one namespace. Blank lines and lines that begin with # are skipped.
 pub fn parse_snapshot(namespace: Str, contents: [u8]) -> List<Mount> fails BadLine {
+  claim never panics
+  claim terminates
+  claim if succeeds { are_mounts_of(namespace, contents.line_list(), result) }
+  claim if fails error {
+    error.namespace == namespace and is_first_fault(contents.line_list(), error)
+  }
+
   var mounts = List<Mount>()
   for index, line in contents.lines() {
+    invariant are_mounts_of(namespace, contents.line_list()[..index], mounts)
+
     if not is_comment_or_blank(line) { mounts.push(parse_line(namespace, index + 1, line)) }
   }
 

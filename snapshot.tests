@@ -68,6 +68,20 @@ test "comments and blank lines are skipped, but count as lines" {
   expect parse_snapshot("web", "").is_empty()
 }
 
+test "an indented line isn't skipped" {
+  indent = each(" ", "\t", " \t ")
+  expect parse_snapshot("web", "{indent}1 - / - - busy").map(mount => mount.id) == [1]
+  expect parse_snapshot("web", "{indent}1 - /") fails BadLine { problem: :wrong_field_count, .. }
+}
+
+test "a long line isn't skipped or cut short" {
+  path = "/a".repeat(each(500, 2048, 50_000))
+  expect parse_snapshot("web", "1 - {path} - - busy") is [mount]
+    and mount.mount_point == path
+    and mount.is_busy
+  expect parse_snapshot("web", path) fails BadLine { problem: :wrong_field_count, .. }
+}
+
 test "an error names the snapshot and its first bad line" {
   expected = BadLine { namespace: "web", line_number: 3, problem: :own_parent }
   expect parse_snapshot("web", "1 - / - - idle\n\n2 2 /a - - idle\nnonsense\n") fails expected
