@@ -6,10 +6,16 @@ part of snapshot
 // True if there's one mount for each line that's neither blank nor a comment, in the same order.
 spec fn are_mounts_of(namespace: Str, lines: [List<u8>], mounts: [Mount]) -> Bool {
   (every mount in mounts { mount.namespace == namespace and is_read_from(lines, mount) })
-    and (every index in 0..lines.size {
-      is_skipped(lines[index]) or any mount in mounts { mount.line_number == index + 1 }
-    })
+    and has_every_line(namespace, lines, mounts)
     and every at in 1..mounts.size { mounts[at - 1].line_number < mounts[at].line_number }
+}
+
+internal spec fn has_every_line(namespace: Str, lines: [List<u8>], mounts: [Mount]) -> Bool {
+  every index in 0..lines.size {
+    is_skipped(lines[index]) or any mount in mounts {
+      mount.namespace == namespace and mount.line_number == index + 1 and is_read_from(lines, mount)
+    }
+  }
 }
 
 internal spec fn is_read_from(lines: [List<u8>], mount: Mount) -> Bool {
@@ -27,7 +33,7 @@ internal spec fn is_first_fault(lines: [List<u8>], error: BadLine) -> Bool {
     }
 }
 
-internal spec fn is_skipped(line: [u8]) -> Bool {
+spec fn is_skipped(line: [u8]) -> Bool {
   line.first_where(byte => not byte.is_space()) is none | some('#')
 }
 

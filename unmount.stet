@@ -2,7 +2,7 @@
 
 pub module
 
-part reach, refusal, lemmas
+part folder, reach, refusal, lemmas
 
 import grants
 import idmap { Groups, Id, IdMap, NamedIdMap }
@@ -65,30 +65,9 @@ spec fn is_group(
   }
 }
 
-// Reads a folder that has one snapshot for each namespace, which is named by its file.
-//
-// Nothing in the folder is skipped, since a snapshot that was left out might hold a busy copy. So
-// a subfolder or an unreadable file fails the call.
-pub fn Snapshots.load(folder: grants.Readable) -> Snapshots fails io.Error | BadLine
-    uses files.read {
-  var mounts = List<Mount>()
-  for name in folder.list_names(".") { mounts.append(parse_snapshot(name, folder.read(name))) }
-  Snapshots.of(mounts)
-}
-
 // Links the mounts of any number of namespaces, which can be in any order.
 pub fn Snapshots.of(all: [Mount]) -> Snapshots fails BadLine {
-  claim if succeeds {
-    every mount in all { result.get(mount.namespace, mount.id) == mount }
-  }
-
-  claim if succeeds {
-    every namespace: Text {
-      every id: u64 {
-        if result.get(namespace, id) is some(mount) { all.has(mount) }
-      }
-    }
-  }
+  claim if succeeds { result.holds_just(all) }
 
   mounts = name_mounts(all)
   loops.check_parents(all)
@@ -120,6 +99,15 @@ pub fn Snapshots.of(all: [Mount]) -> Snapshots fails BadLine {
   }
 
   Snapshots { mounts, groups, children, peers, slaves, ranks: proof_only(ranks) }
+}
+
+// True if the snapshots have each of these mounts, and no other.
+spec fn Snapshots.holds_just(self, all: [Mount]) -> Bool {
+  (every mount in all { @get(mount.namespace, mount.id) == mount }) and every namespace: Text {
+    every id: u64 {
+      if @get(namespace, id) is some(mount) { all.has(mount) }
+    }
+  }
 }
 
 spec fn are_numbered_rightly(groups: NamedIdMap<GroupNumber, Group>) -> Bool {

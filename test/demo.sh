@@ -46,6 +46,17 @@ ln -s ../outside "$work/odd/entry"
 run 1 "$work/odd" host 1
 grep -q "access is denied" "$work/printed"
 
+# No file is left out for its name, even one that isn't UTF-8, and a link to nothing isn't either.
+rm "$work/odd/entry"
+for name in 'mnt:[4026531840]' 'job~' 'a\b' "$(printf 'a\nb')" "$(printf 'a\377b')"; do
+  echo "2 - /copy 1 - busy" > "$work/odd/$name"
+done
+run 3 "$work/odd" host 1
+[ "$(grep -c 'is busy$' "$work/printed")" = 5 ]
+ln -s nothing "$work/odd/entry"
+run 1 "$work/odd" host 1
+grep -q "no such file" "$work/printed"
+
 # A search that was recursive or quadratic wouldn't finish these.
 size=300000
 mkdir "$work/masters" "$work/peers"

@@ -26,6 +26,14 @@ test "a hidden file is a snapshot too" {
     and "{refusal}" == "mount 3 at /in in namespace .job is busy"
 }
 
+test "a file is a snapshot whatever its name is" {
+  name = each("mnt:[4026531840]", "job~", "#job#", "job.bak", "README.md", "my job", "-", "é")
+  Fs.write_file(name, "3 - /in - 7 busy")
+  expect load().reach("host", 2) fails Refusal(refusal)
+    and refusal.blockers is [blocker]
+    and blocker.mount.namespace == name
+}
+
 test "an empty folder has no mounts" {
   Fs.files.clear()
   expect load().reach("host", 2) fails UnknownMount(_)
