@@ -43,32 +43,54 @@ proof fn chains_stay_inside(snapshots: Snapshots, ids: [Id<Mount>], start: Id<Mo
   if steps > 0 { chains_stay_inside(snapshots, ids, start, steps - 1) }
 }
 
+// Ranks never fall along a chain, and every master of the first mount ranks before its group.
 proof fn never_leads_to_master(snapshots: Snapshots, slave: Mount) {
   require snapshots.holds(slave)
   claim every mount: Mount {
-    if slave.slave_of is some(master) and snapshots.leads_to(slave, mount) {
-      mount.peer_group != master
+    if snapshots.leads_to(slave, mount) and mount.peer_group is some(group) {
+      slave.slave_of != group and not snapshots.has_master(slave, group)
     }
   }
 
-  prove every steps: Steps { snapshots.stays_below_master(slave, steps.count) } by {
+  prove every steps: Steps { snapshots.reaches_rank_later(slave, steps.count) } by {
     ranks_never_fall(snapshots, slave, steps.count)
+  }
+
+  prove every steps: Steps { snapshots.masters_rank_earlier(slave, steps.count) } by {
+    masters_come_first(snapshots, slave, steps.count)
   }
 }
 
-spec fn Snapshots.stays_below_master(self, slave: Mount, steps: Int) -> Bool {
+spec fn Snapshots.ranks_before(self, first: GroupNumber, second: GroupNumber) -> Bool {
+  @ranks.get(first) is some(above) and @ranks.get(second) is some(below) and above < below
+}
+
+spec fn Snapshots.reaches_rank_later(self, slave: Mount, steps: Int) -> Bool {
   every mount: Mount {
-    if @leads_within(slave, mount, steps)
-        and slave.slave_of is some(master)
-        and mount.peer_group is some(group) {
-      @ranks.get(master) is some(above) and @ranks.get(group) is some(below) and above < below
+    if @leads_within(slave, mount, steps) and mount.peer_group is some(group) {
+      slave.peer_group is some(own) and (own == group or @ranks_before(own, group))
     }
   }
 }
 
 proof fn ranks_never_fall(snapshots: Snapshots, slave: Mount, steps: Int) {
   require snapshots.holds(slave)
-  claim snapshots.stays_below_master(slave, steps)
+  claim snapshots.reaches_rank_later(slave, steps)
 
   if steps > 0 { ranks_never_fall(snapshots, slave, steps - 1) }
+}
+
+spec fn Snapshots.masters_rank_earlier(self, slave: Mount, steps: Int) -> Bool {
+  every master: GroupNumber {
+    if @has_master_within(slave, master, steps) and slave.peer_group is some(own) {
+      @ranks_before(master, own)
+    }
+  }
+}
+
+proof fn masters_come_first(snapshots: Snapshots, slave: Mount, steps: Int) {
+  require snapshots.holds(slave)
+  claim snapshots.masters_rank_earlier(slave, steps)
+
+  if steps > 0 { masters_come_first(snapshots, slave, steps - 1) }
 }

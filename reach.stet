@@ -24,6 +24,22 @@ spec fn Snapshots.leads_within(self, from: Mount, to: Mount, steps: Int) -> Bool
       and any via: Mount { @leads_within(from, via, steps - 1) and propagates(via, to) })
 }
 
+// True if the group is a master of the mount at any distance.
+spec fn Snapshots.has_master(self, mount: Mount, master: GroupNumber) -> Bool {
+  any steps: Steps { @has_master_within(mount, master, steps.count) }
+}
+
+// Peers may name different masters, and a mount has those of its peers too.
+spec fn Snapshots.has_master_within(self, mount: Mount, master: GroupNumber, steps: Int) -> Bool {
+  if steps <= 0 { return mount.slave_of == master }
+  mount.slave_of == master or any via: Mount {
+    @holds(via)
+      and via.slave_of == master
+      and via.peer_group is some(group)
+      and (mount.peer_group == group or @has_master_within(mount, group, steps - 1))
+  }
+}
+
 pub data UnknownMount { namespace: Text, id: u64 }
 
 UnknownMount is Shown {
@@ -50,6 +66,13 @@ pub fn Snapshots.reach(self, namespace: Str, id: u64) -> List<Mount> fails Unkno
   // A slave never reaches a member of the group that it's a slave of.
   claim if succeeds and @get(namespace, id)?.slave_of is some(master) {
     every mount in result { mount.peer_group != master }
+  }
+
+  // Nor does it reach its master's masters, or those of its peers, at any distance.
+  claim if succeeds and @get(namespace, id) is some(asked) {
+    every mount in result {
+      if mount.peer_group is some(group) { not @has_master(asked, group) }
+    }
   }
 
   // A refusal names all of the copies that are in use, and gives the true reasons.

@@ -72,6 +72,11 @@ test "a slave reaches neither its master nor its master's other slaves" {
   expect reach_of(three_levels(), "pod", 1) == "pod:1 pod:2 job:1 job:2"
 }
 
+test "a slave doesn't reach its master's master, or the master of one of its peers" {
+  expect reach_of(three_levels(), "job", 1) == "job:1 job:2"
+  expect reach_of(three_levels(), "pod", 2) == "pod:2 pod:1 job:1 job:2"
+}
+
 test "slaves of a group that no snapshot shows aren't peers" {
   snapshots = snapshots_of([("web", "1 - /a - 9 idle\n2 - /b - 9 idle")])
   expect reach_of(snapshots, "web", 1) == "web:1"
