@@ -8,7 +8,7 @@ import grants
 import idmap { Groups, Id, IdMap, NamedIdMap }
 import io
 import ./loops
-import ./snapshot { BadLine, GroupNumber, Mount, parse_snapshot }
+import ./snapshot { BadLine, GroupNumber, Mount, Problem, parse_snapshot }
 
 // An id only has to be unique in its namespace, but a group's number is the same in all of them.
 type MountName = (Text, u64)
@@ -67,7 +67,18 @@ spec fn is_group(
 
 // Links the mounts of any number of namespaces, which can be in any order.
 pub fn Snapshots.of(all: [Mount]) -> Snapshots fails BadLine {
+  claim never panics
+  claim terminates
   claim if succeeds { result.holds_just(all) }
+
+  // Mounts are refused just when one has a fault, and the error names such a mount and its fault.
+  claim if succeeds {
+    every at in 0..all.size {
+      every problem: Problem { not has_fault(all, at, problem) }
+    }
+  }
+
+  claim if fails error { names_a_fault(all, error) }
 
   mounts = name_mounts(all)
   loops.check_parents(all)
@@ -110,6 +121,27 @@ spec fn Snapshots.holds_just(self, all: [Mount]) -> Bool {
   }
 }
 
+// True if the mount at this position has the problem. The parser finds those of a single line.
+spec fn has_fault(all: [Mount], at: Int, problem: Problem) -> Bool {
+  mount = all.get(at) else return false
+  match problem {
+    :duplicate_id => any earlier in 0..at {
+      all[earlier].namespace == mount.namespace and all[earlier].id == mount.id
+    }
+    :parent_loop => loops.is_in_loop(all, :parent, mount)
+    :master_loop => loops.is_in_loop(all, :master, mount)
+    else => false
+  }
+}
+
+spec fn names_a_fault(all: [Mount], error: BadLine) -> Bool {
+  any at, mount in all {
+    mount.namespace == error.namespace
+      and mount.line_number == error.line_number
+      and has_fault(all, at, error.problem)
+  }
+}
+
 spec fn are_numbered_rightly(groups: NamedIdMap<GroupNumber, Group>) -> Bool {
   every number: GroupNumber {
     if groups.find(number) is some(id) { groups.get(id)?.number == number }
@@ -130,8 +162,22 @@ fn name_mounts(all: [Mount]) -> NamedIdMap<MountName, Mount> fails BadLine {
     }
   }
 
+  claim if succeeds {
+    every at in 0..all.size { not has_fault(all, at, :duplicate_id) }
+  }
+
+  claim if fails error { names_a_fault(all, error) }
+
   var mounts = NamedIdMap<MountName, Mount>.new()
-  for mount in all {
+  for at, mount in all {
+    invariant every id: Id<Mount> {
+      if mounts.get(id) is some(named) { all[..at].has(named) }
+    }
+
+    prove if mounts.find((mount.namespace, mount.id)) is not none {
+      has_fault(all, at, :duplicate_id)
+    }
+
     if mounts.add((mount.namespace, mount.id), mount) is none { fail mount.bad_line(:duplicate_id) }
   }
 
