@@ -1,6 +1,6 @@
 // Compares the package with a slow model that's written from SPEC.md, and shares none of its code.
 
-import ../snapshot { BadLine, Mount, parse_snapshot }
+import ../snapshot { BadLine, Mount, Problem, parse_snapshot }
 import ../unmount { Refusal, Snapshots }
 
 // With so few values, generated mounts often share a group or a parent.
@@ -58,12 +58,37 @@ fn after_steps(lines: [Line], start: Line, is_step: fn(Line, Line) -> Bool) -> L
   found
 }
 
-fn is_valid(lines: [Line]) -> Bool {
-  lines.all(line => {
-    lines.count(other => other.name() == line.name()) == 1
-      and not after_steps(lines, line, (from, to) => is_child(to, from)).has(line)
-      and not after_steps(lines, line, (from, to) => is_slave(to, from)).has(line)
-  })
+// Every error that would be true of these lines.
+fn faults_of(lines: [Line]) -> List<BadLine> {
+  var faults = List<BadLine>()
+  for at, line in lines {
+    earlier = lines[..at].filter(other => other.namespace == line.namespace)
+    ancestors = after_steps(lines, line, (from, to) => is_child(from, to))
+    masters = after_steps(lines, line, (from, to) => is_slave(from, to))
+
+    var problems = List<Problem>()
+    if line.parent == line.id { problems.push(:own_parent) }
+    if earlier.any(other => other.id == line.id) { problems.push(:duplicate_id) }
+    if ancestors.has(line) and line.parent != line.id { problems.push(:parent_loop) }
+    if masters.has(line) { problems.push(:master_loop) }
+    for problem in problems {
+      faults.push(BadLine {
+        namespace: line.namespace.name,
+        line_number: earlier.size + 1,
+        problem,
+      })
+    }
+  }
+
+  faults
+}
+
+// Returns true if the lines are valid. Otherwise it checks that they're refused for a true reason.
+fn check_validity(lines: [Line]) -> Bool {
+  faults = faults_of(lines)
+  if faults.is_empty() { return true }
+  expect build(lines) fails BadLine(error) and faults.has(error)
+  false
 }
 
 fn model_reach(lines: [Line], asked: Line) -> List<Line> {
@@ -93,10 +118,7 @@ fn keep_valid(lines: [Line]) -> List<Line> {
   var kept = List<Line>()
   for line in lines {
     kept.push(line)
-    if not is_valid(kept) {
-      expect build(kept) fails BadLine { .. }
-      _ = kept.pop()
-    }
+    if not check_validity(kept) { _ = kept.pop() }
   }
 
   kept
@@ -104,6 +126,29 @@ fn keep_valid(lines: [Line]) -> List<Line> {
 
 test "reaches, refusals and errors agree with the model" (lines: Lines) {
   expect_same_answers(keep_valid(lines))
+}
+
+test "snapshots with several faults are refused for one of them" (lines: Lines) {
+  if check_validity(lines) { expect_same_answers(lines) }
+}
+
+// Generated lines seldom form a long loop, or one with a tail.
+test "every arrangement of four mounts' parents, or of their masters, agrees with the model" {
+  is_by_parent = each(true, false)
+  var lines = List<Line>()
+  for id in 1..=4 {
+    target = SmallGroup.of(each(0..=4))
+    lines.push(Line {
+      namespace: :host,
+      id: SmallId(id),
+      parent: if is_by_parent { target.map(n => SmallId(n)) } else { none },
+      group: SmallGroup(id),
+      master: if is_by_parent { none } else { target },
+      is_busy: false,
+    })
+  }
+
+  if check_validity(lines) { expect_same_answers(lines) }
 }
 
 // Most generated snapshots have something in the way, so these have nothing.
