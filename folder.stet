@@ -8,6 +8,8 @@ part of unmount
 // a subfolder or an unreadable file fails the call.
 pub fn Snapshots.load(folder: grants.Readable) -> Snapshots fails io.Error | BadLine
     uses files.read {
+  claim never panics
+
   // The snapshots hold every mount that's written in any file that the folder lists, and no other.
   claim if succeeds {
     any grants.Readable.list_names(_, listed) returned names {
@@ -16,6 +18,25 @@ pub fn Snapshots.load(folder: grants.Readable) -> Snapshots fails io.Error | Bad
           are_read_from(names, mounts) and result.holds_just(mounts)
         }
     }
+  }
+
+  // It only fails if the folder or one of its files can't be read, or a line has the fault named.
+  claim if fails io.Error(_) {
+    grants.Readable.list_names(_, ".") failed _
+      or any grants.Readable.list_names(_, _) returned names {
+        any grants.Readable.read(_, file, _) failed _ { names.has(file) }
+      }
+  }
+
+  claim if fails BadLine(error) {
+    (any grants.Readable.read(_, file, _) returned contents {
+      file == error.namespace and snapshot.is_first_fault(contents.line_list(), error)
+    })
+      or any grants.Readable.list_names(_, _) returned names {
+        any Snapshots.of(mounts) failed _ {
+          are_read_from(names, mounts) and names_a_fault(mounts, error)
+        }
+      }
   }
 
   var mounts = List<Mount>()
@@ -41,4 +62,15 @@ spec fn are_read_from(names: [Text], mounts: [Mount]) -> Bool {
         file == mount.namespace and snapshot.is_read_from(contents.line_list(), mount)
       }
     }
+    and if names.all_distinct(name => name) { are_in_line_order(mounts) }
+}
+
+// True if each namespace's mounts are in the order of their lines, so that none is there twice.
+spec fn are_in_line_order(mounts: [Mount]) -> Bool {
+  every at, mount in mounts {
+    every earlier in 0..at {
+      mounts[earlier].namespace != mount.namespace
+        or mounts[earlier].line_number < mount.line_number
+    }
+  }
 }
