@@ -88,6 +88,9 @@ pub fn Snapshots.reach(self, namespace: Str, id: u64) -> List<Mount> fails Unkno
       }
   }
 
+  claim if fails Refusal(refusal) { refusal.blockers.all_distinct(blocker => blocker.mount) }
+  claim if fails UnknownMount(error) { error.namespace == namespace and error.id == id }
+
   start = @mounts.find((copy namespace, id)) else fail UnknownMount { namespace, id }
   copies = @copies_of(start)
   proof never_leads_to_master(self, @mounts.at(start))
