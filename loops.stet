@@ -106,7 +106,6 @@ fn blame(mounts: [Mount], positions: [Size], link: Link) -> Mount {
   claim mounts.has(result) and is_in_loop(mounts, link, result)
 
   ring = positions.map(position => mounts[position])
-  prove is_loop(mounts, link, ring)
   ring[ring.size - 1]
 }
 

@@ -54,14 +54,7 @@ internal fn rank_nodes<Node: Key + Copy + Owned>(edges: [(Node, Node)?]) -> Map<
     fail Loop { positions: ring.edges.map(edge => edge.position) }
   }
 
-  spec numbers = ranks
-  for number, rank in found {
-    invariant ranks.size == numbers.size
-    invariant every n in 0..ranks.size { ranks.key_at(n) == numbers.key_at(n) }
-    invariant every n in 0..number { ranks.value_at(n) == found[n] }
-
-    ranks.value_at(number) = rank
-  }
+  for number, rank in found { ranks.value_at(number) = rank }
 
   ranks
 }
@@ -96,10 +89,7 @@ fn search(node_count: Size, edges: [Edge]) -> List<Int> fails Ring {
   var visits = List.filled(node_count, Visit.unseen), ranks = List.filled(node_count, 0)
   var path = List<Edge>(), next_rank = 0
   for start in 0..node_count {
-    invariant waiting.size == node_count and visits.size == node_count and ranks.size == node_count
     invariant are_ranked_rightly(edges, visits, ranks, next_rank)
-    invariant are_waiting_rightly(edges, visits, waiting)
-    invariant every n in 0..start { visits[n] is :ranked }
     invariant path.is_empty() and every visit in visits { visit is not :on_path(_) }
 
     if visits[start] is :ranked { continue }
@@ -107,9 +97,6 @@ fn search(node_count: Size, edges: [Edge]) -> List<Int> fails Ring {
     var node = start
     loop {
       decreases (visits.count(visit => visit is :unseen), path.size, waiting[node].size)
-      invariant waiting.size == node_count
-        and visits.size == node_count
-        and ranks.size == node_count
       invariant are_ranked_rightly(edges, visits, ranks, next_rank)
       invariant are_waiting_rightly(edges, visits, waiting)
       invariant every n in 0..start { visits[n] is :ranked }

@@ -153,7 +153,6 @@ fn parse_mount_point(field: [u8]) -> List<u8> fails Problem {
 
   var path = List<u8>(), at = 0
   while at < field.size {
-    invariant 0 <= at <= field.size
     invariant if unescaped(field[at..]) is some(rest) {
       unescaped(field) == path + rest
     } else {

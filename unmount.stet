@@ -174,10 +174,6 @@ fn name_mounts(all: [Mount]) -> NamedIdMap<MountName, Mount> fails BadLine {
       if mounts.get(id) is some(named) { all[..at].has(named) }
     }
 
-    prove if mounts.find((mount.namespace, mount.id)) is not none {
-      has_fault(all, at, :duplicate_id)
-    }
-
     if mounts.add((mount.namespace, mount.id), mount) is none { fail mount.bad_line(:duplicate_id) }
   }
 
