@@ -24,6 +24,8 @@
 - Every entry in the folder is read as a snapshot, even a hidden one. A subfolder, a pipe, an
   unreadable file or a link that leads out of the folder fails the load.
 - An empty file is a namespace with no mounts.
+- A line ends at LF or CR LF. A comment with a lone CR in the middle is a bad line, since it could
+  hide mounts.
 - One bad line fails the whole load. So does an id that's used twice in a file, a loop of parents,
   or a group that is its own master at any distance. The error names one of the lines at fault.
 - A parent needn't be in its snapshot, and a master group needn't have a member in any. Such a

@@ -34,7 +34,7 @@ internal spec fn is_first_fault(lines: [List<u8>], error: BadLine) -> Bool {
 }
 
 spec fn is_skipped(line: [u8]) -> Bool {
-  line.first_where(byte => not byte.is_space()) is none | some('#')
+  line.first_where(byte => not byte.is_space()) is none | some('#') and not line.trim().has('\r')
 }
 
 // True if each of the mount's six fields is the one that's written in the line.

@@ -79,7 +79,12 @@ pub fn parse_snapshot(namespace: Str, contents: [u8]) -> List<Mount> fails BadLi
   mounts
 }
 
-fn is_comment_or_blank(line: [u8]) -> Bool { line.trim().first() is none | some('#') }
+// A file whose lines end in a lone CR is one long line. If that counted as a comment, all of the
+// file's mounts would be lost without an error.
+fn is_comment_or_blank(line: [u8]) -> Bool {
+  text = line.trim()
+  text.first() is none | some('#') and not text.has('\r')
+}
 
 // Reads one mount. `namespace` and `line_number` say where the line came from.
 pub fn parse_line(namespace: Str, line_number: Int, line: [u8]) -> Mount fails BadLine {

@@ -68,6 +68,15 @@ test "comments and blank lines are skipped, but count as lines" {
   expect parse_snapshot("web", "").is_empty()
 }
 
+test "a comment can't hide the lines of a file that ends them with a lone CR" {
+  expect parse_snapshot("web", "# taken at noon\r1 - / - - busy\r") fails BadLine {
+    line_number: 1,
+    ..,
+  }
+
+  expect parse_snapshot("web", "# taken at noon\r\r\n\r# next\r").is_empty()
+}
+
 test "an indented line isn't skipped" {
   indent = each(" ", "\t", " \t ")
   expect parse_snapshot("web", "{indent}1 - / - - busy").map(mount => mount.id) == [1]
