@@ -14,11 +14,13 @@
 ## Rules that must always hold
 1. The reach includes the mount that I asked about.
 2. The reach has every copy that a propagation chain leads to, once each, and no other mount.
-3. Unmounting a slave never reaches its master.
+3. Unmounting a slave never reaches its master, or a master's master at any distance.
 4. I get a reach only if no copy is busy or covered. Otherwise I get a refusal that names at least
    one such copy, and blames no other mount.
 5. A line gives a mount that isn't its own parent, or else an error that names the line.
-6. No snapshot is left out silently, and nothing in the folder is changed.
+6. No snapshot is left out silently, nor is any line that's neither blank nor a comment, and nothing
+   in the folder is changed.
+7. Valid snapshots are accepted, and an error names a line that has the problem that it states.
 
 ## Other rules
 - Every entry in the folder is read as a snapshot, even a hidden one. A subfolder, a pipe, an

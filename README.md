@@ -63,19 +63,36 @@ Loading two million mounts takes about 2 seconds and 1.3 GB. A question then tak
 proportion to the copies and children that it finds.
 
 ## What's proved
+Of a question:
 - A reach starts with the mount that was asked about. It has every mount that a propagation chain
   leads to, once each, and no other.
+- A slave never reaches a member of its master's group. Nor does it reach that group's masters, or
+  the masters of its own peers, at any distance.
 - A reach is returned only if none of its copies is busy or covered.
-- A refusal names at least one copy. It names all the busy or covered ones and no other mount, and
-  lists exactly the children of each.
+- A refusal names at least one copy. It names all the busy or covered ones, once each, and no other
+  mount. It lists every child of each, and nothing else.
 - A question about a mount in the snapshots always ends in a reach or a refusal, without a panic.
-- `Snapshots.of` keeps every mount that it's given, and adds none.
-- `parse_line` never panics. It gives a mount that isn't its own parent, or else an error with the
-  namespace and line number that it was given.
 
-A slave never reaches a member of its master's group. That's proved from an ordering of the groups,
-and the ordering is checked each time that snapshots are loaded.
+Of reading the snapshots:
+- `parse_line` gives a mount whose six fields are the ones that are written, and which isn't its own
+  parent. It fails just when the line breaks the format, and then names the line and a problem that
+  it has. format.stet states the format.
+- `parse_snapshot` gives one mount for each line that's neither blank nor a comment, in order and
+  with its line number. Otherwise it names the first line that breaks the format.
+- `Snapshots.of` keeps every mount that it's given, and adds none. It fails just when an id is used
+  twice in a namespace, or parents or masters form a loop. The line that it names has that problem.
+- `Snapshots.load` reads every name that the folder lists, and holds just the mounts that are
+  written in those files. It fails only if the listing or a read fails, or for one of the faults
+  above.
+- None of these four panics, and the first three always end.
 
-These are only tested: that each field is read correctly, that lines are counted correctly, that
-every file is loaded, that valid snapshots are accepted and loops of parents aren't, and the wording
-of messages. The tests also compare reaches, refusals and errors with a slow model.
+The compiler also checks that `Snapshots.load` can only read files, and never change them.
+
+The proofs stop at the folder. They take what `grants` lists and reads as given, and assume that it
+doesn't panic. They can't tell that a file was cut short at the end of a line, or changed during the
+load. They don't cover time or running out of memory.
+
+These are only tested: that real folders load, with odd names, pipes, links and very large files;
+that a failing disk never gives a smaller reach; that a child is listed only once; the order of the
+copies after the first; the wording of messages; and the demo. The tests also compare reaches,
+refusals, and errors about ids and loops with a slow model.
