@@ -22,6 +22,12 @@ test "a mount point can hold escapes, and bytes that aren't UTF-8" {
   expect parse_line("web", 1, concat(["1 - /", [0xff], " - - idle"])).mount_point == ['/', 0xff]
 }
 
+// A script with CR LF line endings makes such folders, and Linux doesn't escape the CR.
+test "a mount point keeps a CR, at its end or in the middle" {
+  path = each("/data\r", "/data\r/db")
+  expect parse_snapshot("web", "1 - {path} 7 - busy\r\n") is [mount] and mount.mount_point == path
+}
+
 fn problem_with(line: Str) -> Problem? {
   _ = parse_line("web", 1, line) catch error { return error.problem }
   none
