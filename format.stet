@@ -37,9 +37,14 @@ spec fn is_skipped(line: [u8]) -> Bool {
   line.first_where(byte => not byte.is_space()) is none | some('#') and not line.trim().has('\r')
 }
 
+// Only spaces and tabs separate fields. Other white space is only ignored at the ends of the line.
+spec fn fields_of(line: [u8]) -> List<List<u8>> {
+  line.trim().split_where(byte => byte == ' ' or byte == '\t').filter(part => part.size > 0)
+}
+
 // True if each of the mount's six fields is the one that's written in the line.
 spec fn describes(line: [u8], mount: Mount) -> Bool {
-  [id, parent, path, peer_group, slave_of, state] = line.word_list() else return false
+  [id, parent, path, peer_group, slave_of, state] = fields_of(line) else return false
   number_in(id) == mount.id
     and is_written_as(mount.parent, parent)
     and path.starts_with("/")
@@ -56,7 +61,7 @@ spec fn is_well_formed(line: [u8]) -> Bool {
 // True if the problem's message is true of this line, taken by itself.
 spec fn has_problem(line: [u8], problem: Problem) -> Bool {
   [id, parent, path, peer_group, slave_of, state] =
-    line.word_list() else return problem == :wrong_field_count
+    fields_of(line) else return problem == :wrong_field_count
 
   match problem {
     :bad_id => number_in(id) is none

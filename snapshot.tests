@@ -67,6 +67,21 @@ test "any mount that's written as a line reads back the same" (any_mount: Mount)
   expect parse_line(mount.namespace, mount.line_number, line) == mount
 }
 
+// Linux escapes just these four bytes, and writes all others as they are.
+fn as_in_mountinfo(path: [u8]) -> List<u8> {
+  path.flat_map(byte => if byte is ' ' | '\t' | '\n' | '\\' {
+    concat(["\\{Int(byte).to_radix(8, 3)}"])
+  } else {
+    [byte]
+  })
+}
+
+test "any byte of a mount point that's copied from mountinfo reads back the same" {
+  path = concat(["/a", [u8(each(0..256))], each("", "b")])
+  contents = concat(["1 - ", as_in_mountinfo(path), " 7 - busy", each("", "\n", "\r\n")])
+  expect parse_snapshot("web", contents) is [mount] and mount.mount_point == path
+}
+
 test "comments and blank lines are skipped, but count as lines" {
   mounts =
     parse_snapshot("web", "# taken at noon\r\n1 - / - - idle\r\n \n  # next\n2 1 /#a - - idle")
