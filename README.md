@@ -55,8 +55,8 @@ spaces or tabs. Blank lines and lines that begin with `#` are skipped.
 - `-` means no parent, or no group.
 - An id is unique within its file, and a parent is an id in the same file.
 - Groups are numbered from 1, and a number means the same group in every file.
-- A mount point begins with `/`. White space and backslashes in it are written in octal, as in
-  /proc/PID/mountinfo.
+- A mount point begins with `/`. Spaces, tabs, LFs and backslashes in it are written in octal, as in
+  /proc/PID/mountinfo. Any other byte may be written in octal or as it is.
 - The state is `busy` if something holds the mount open, and otherwise `idle`.
 
 Loading two million mounts takes about 2 seconds and 1.3 GB. A question then takes time in

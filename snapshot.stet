@@ -103,9 +103,16 @@ pub fn parse_line(namespace: Str, line_number: Int, line: [u8]) -> Mount fails B
   claim if succeeds { describes(line, result) and is_well_formed(line) }
   claim if fails error { has_problem(line, error.problem) }
 
-  parse_fields(namespace, line_number, line.words().list()) catch problem {
+  parse_fields(namespace, line_number, split_fields(line)) catch problem {
     fail BadLine { namespace, line_number, problem }
   }
+}
+
+// words() would also split at a CR or a form feed, which Linux doesn't escape in a mount point.
+fn split_fields(line: [u8]) -> List<[u8]> {
+  var fields = line.trim().split_where(byte => byte is ' ' | '\t')
+  fields.retain(field => not field.is_empty())
+  fields
 }
 
 fn parse_fields(namespace: Str, line_number: Int, fields: [[u8]]) -> Mount fails Problem {

@@ -51,6 +51,8 @@ test problem_with {
   "2 1 /a 0 - idle"                    => :bad_peer_group
   "2 1 /a shared:1 - idle"             => :bad_peer_group
   "2 1 /a - 0 idle"                    => :bad_slave_of
+  "2 1 /a -\r- idle"                   => :wrong_field_count
+  "2 1 /a - - idle\r\n"                => none
   "2 1 /a - - bus"                     => :bad_state
 }
 
