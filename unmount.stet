@@ -194,5 +194,8 @@ fn find_or_add_group(
 
 // Returns the mount that has this id in this namespace.
 pub fn Snapshots.get(self, namespace: Str, id: u64) -> read Mount? {
+  // The claims of `reach` rely on this to say which mount was asked about.
+  claim if result is some(mount) { mount.namespace == namespace and mount.id == id }
+
   @mounts.get(try @mounts.find((copy namespace, id)))
 }
