@@ -70,7 +70,7 @@ Of a question:
   the masters of its own peers, at any distance.
 - A reach is returned only if none of its copies is busy or covered.
 - A refusal names at least one copy. It names all the busy or covered ones, once each, and no other
-  mount. It lists every child of each, and nothing else.
+  mount. It lists every child of each once, and nothing else.
 - A question about a mount in the snapshots always ends in a reach or a refusal, without a panic.
 
 Of reading the snapshots:
@@ -93,6 +93,6 @@ doesn't panic. They can't tell that a file was cut short at the end of a line, o
 load. They don't cover time or running out of memory.
 
 These are only tested: that real folders load, with odd names, pipes, links and very large files;
-that a failing disk never gives a smaller reach; that a child is listed only once; the order of the
-copies after the first; the wording of messages; and the demo. The tests also compare reaches,
-refusals, and errors about ids and loops with a slow model.
+that a failing disk never gives a smaller reach; the order of the copies after the first; the
+wording of messages; and the demo. The tests also compare reaches, refusals, and errors about ids
+and loops with a slow model.

@@ -28,11 +28,14 @@ spec fn Snapshots.is_covered(self, mount: Mount) -> Bool {
   any child: Mount { @covers(child, mount) }
 }
 
-// True if the blocker's mount is busy or covered, and the blocker lists exactly its children.
+// True if the blocker's mount is busy or covered, and the blocker lists just its children, once
+// each.
 spec fn Snapshots.explains(self, blocker: Blocker) -> Bool {
-  (blocker.mount.is_busy or blocker.covered_by.size >= 1) and every child: Mount {
-    blocker.covered_by.has(child) == @covers(child, blocker.mount)
-  }
+  (blocker.mount.is_busy or blocker.covered_by.size >= 1)
+    and blocker.covered_by.all_distinct(child => child)
+    and every child: Mount {
+      blocker.covered_by.has(child) == @covers(child, blocker.mount)
+    }
 }
 
 fn Snapshots.blocker_at(self, id: Id<Mount>) -> Blocker? {

@@ -105,6 +105,15 @@ fn expect_same_answers(lines: [Line]) {
       expect not in_use.is_empty()
       expect refusal.blockers.map(blocker => name_of(blocker.mount)).sorted()
         == in_use.map(line => line.name()).sorted()
+      for blocker in refusal.blockers {
+        children = lines.filter(child => in_use.any(parent => {
+          parent.name() == name_of(blocker.mount) and is_child(child, parent)
+        }))
+
+        expect blocker.covered_by.map(name_of).sorted()
+          == children.map(line => line.name()).sorted()
+      }
+
       continue
     }
 
