@@ -83,7 +83,7 @@ Of reading the snapshots:
   twice in a namespace, or parents or masters form a loop. The line that it names has that problem.
 - `Snapshots.load` reads every name that the folder lists, and holds just the mounts that are
   written in those files. It fails only if the listing or a read fails, or for one of the faults
-  above.
+  above. It sets no limit of its own on a file's size.
 - None of these four panics, and the first three always end.
 
 The compiler also checks that `Snapshots.load` can only read files, and never change them.

@@ -24,7 +24,9 @@ pub fn Snapshots.load(folder: grants.Readable) -> Snapshots fails io.Error | Bad
   claim if fails io.Error(_) {
     grants.Readable.list_names(_, ".") failed _
       or any grants.Readable.list_names(_, _) returned names {
-        any grants.Readable.read(_, file, _) failed _ { names.has(file) }
+        any grants.Readable.read(_, file, limit) failed _ {
+          names.has(file) and limit == system.no_limit
+        }
       }
   }
 

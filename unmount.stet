@@ -7,6 +7,7 @@ part folder, reach, refusal, lemmas
 import grants
 import idmap { Groups, Id, IdMap, NamedIdMap }
 import io
+import system
 import ./loops
 import ./snapshot { BadLine, GroupNumber, Mount, Problem, parse_snapshot }
 
