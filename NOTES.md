@@ -33,5 +33,5 @@
 - A parent needn't be in its snapshot, and a master group needn't have a member in any. Such a
   group's slaves don't reach each other.
 - Peers may name different masters. An unmount that reaches one of them reaches them all.
-- A mount point is kept as bytes and isn't normalized. Messages quote an unusual one, and show
-  U+FFFD for bytes that aren't UTF-8.
+- A mount point is kept as bytes and isn't normalized. Messages quote an unusual one, show U+FFFD
+  for bytes that aren't UTF-8, and put `...` in place of what comes after 1,000 bytes.

@@ -129,3 +129,17 @@ test "a child covers its parent even if it's a copy too" {
   expect refusal_of(snapshots, "web", 2)
     == "mount 1 at /a in namespace web is covered by mount 2 at /a/b"
 }
+
+test "a refusal's text leaves out no child, however many there are" {
+  ids = List.filled_by(each(4, 2000), at => at + 2)
+  children = ids.map(id => "{id} 1 /a/{id} - - idle").join("\n")
+  labels = ids.map(id => "mount {id} at /a/{id}").join(", ")
+  expect refusal_of(snapshots_of([("web", "1 - /a - - idle\n{children}")]), "web", 1)
+    == "mount 1 at /a in namespace web is covered by {labels}"
+}
+
+test "a very long mount point is shortened, but doesn't push the reason out of a refusal" {
+  path = "/a".repeat(2000)
+  expect refusal_of(snapshots_of([("web", "1 - {path} - - busy")]), "web", 1)
+    == "mount 1 at \"{path[..1000]}...\" in namespace web is busy"
+}
