@@ -10,6 +10,16 @@
   group, and their peers in turn", and also speaks of chains. Chains are followed to any depth.
 - **Which child mounts cover a copy?** Any child does, wherever it's mounted, even one that is
   itself in the reach.
+- **Should a snapshot have to show that it's whole?** An empty file is a namespace with no mounts,
+  and a file that's cut short after a line or inside a comment loads as far as it goes. A busy copy
+  in the lost part then turns a refusal into a reach. A required last line would catch that, but
+  every tool that writes snapshots would have to add it. Refusing a file with no mounts would catch
+  a part of it. Nor is there a sign that the files were taken, or read, at the same moment.
+- **Should a link to something that no snapshot shows be an error?** A parent needn't be in its
+  snapshot, and a master group needn't have a member in any, since Linux hides what's outside a
+  process's root. But then a mistyped parent covers nothing, and a chain stops at a group whose
+  namespace has no file, so that group's slaves are left out even if they're busy. Refusing these
+  would be safer, but would also refuse the snapshots of only some of a host's namespaces.
 
 ## Rules that must always hold
 1. The reach includes the mount that I asked about.
@@ -25,13 +35,13 @@
 ## Other rules
 - Every entry in the folder is read as a snapshot, even a hidden one. A subfolder, a pipe, an
   unreadable file or a link that leads out of the folder fails the load.
-- An empty file is a namespace with no mounts.
+- Two files that show the same namespace, such as `host` and `host~`, count as two namespaces.
 - A line ends at LF or CR LF. A comment with a lone CR in the middle is a bad line, since it could
-  hide mounts.
+  hide mounts. So is a line that begins with a byte order mark. Their errors speak of the line's
+  fields, and not of the CR or the mark.
 - One bad line fails the whole load. So does an id that's used twice in a file, a loop of parents,
   or a group that is its own master at any distance. The error names one of the lines at fault.
-- A parent needn't be in its snapshot, and a master group needn't have a member in any. Such a
-  group's slaves don't reach each other.
+- The slaves of a group that has no member in any snapshot don't reach each other.
 - Peers may name different masters. An unmount that reaches one of them reaches them all.
 - A mount point is kept as bytes and isn't normalized. Messages quote an unusual one, show U+FFFD
   for bytes that aren't UTF-8, and put `...` in place of what comes after 1,000 bytes.

@@ -53,7 +53,7 @@ spaces or tabs. Blank lines and lines that begin with `#` are skipped.
     61    60      /mnt/my\040db  9           7         idle
 
 - `-` means no parent, or no group.
-- An id is unique within its file, and a parent is an id in the same file.
+- An id is unique within its file, and a parent is looked up in the same file. It needn't be there.
 - Groups are numbered from 1, and a number means the same group in every file.
 - A mount point begins with `/`. Spaces, tabs, LFs and backslashes in it are written in octal, as in
   /proc/PID/mountinfo. Any other byte may be written in octal or as it is.
@@ -89,8 +89,9 @@ Of reading the snapshots:
 The compiler also checks that `Snapshots.load` can only read files, and never change them.
 
 The proofs stop at the folder. They take what `grants` lists and reads as given, and assume that it
-doesn't panic. They can't tell that a file was cut short at the end of a line, or changed during the
-load. They don't cover time or running out of memory.
+doesn't panic. They can't tell that a namespace has no file, or that a file was cut short after a
+line or inside a comment, or changed during the load. They don't cover time or running out of
+memory.
 
 These are only tested: that real folders load, with odd names, pipes, links and very large files;
 that a failing disk never gives a smaller reach; the order of the copies after the first; the
