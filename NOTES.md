@@ -1,25 +1,7 @@
 # Notes
 
 ## Open questions about the spec
-- **Whose group does an unmount follow?** SPEC.md says the mount's own, and so does this package.
-  Linux follows the group of the mount's *parent*, and removes what's mounted at the same place
-  under each of the parent's peers and slaves. The two usually agree on copies that propagation
-  made. But a bind mount elsewhere is in the reach though Linux would keep it, and a copy that was
-  later made private isn't in the reach though Linux would remove it.
-- **Does the reach go on to the slaves of slaves?** SPEC.md lists "its peers, the slaves of its
-  group, and their peers in turn", and also speaks of chains. Chains are followed to any depth.
-- **Which child mounts cover a copy?** Any child does, wherever it's mounted, even one that is
-  itself in the reach.
-- **Should a snapshot have to show that it's whole?** An empty file is a namespace with no mounts,
-  and a file that's cut short after a line or inside a comment loads as far as it goes. A busy copy
-  in the lost part then turns a refusal into a reach. A required last line would catch that, but
-  every tool that writes snapshots would have to add it. Refusing a file with no mounts would catch
-  a part of it. Nor is there a sign that the files were taken, or read, at the same moment.
-- **Should a link to something that no snapshot shows be an error?** A parent needn't be in its
-  snapshot, and a master group needn't have a member in any, since Linux hides what's outside a
-  process's root. But then a mistyped parent covers nothing, and a chain stops at a group whose
-  namespace has no file, so that group's slaves are left out even if they're busy. Refusing these
-  would be safer, but would also refuse the snapshots of only some of a host's namespaces.
+None.
 
 ## Rules that must always hold
 1. The reach includes the mount that I asked about.
@@ -30,17 +12,36 @@
 5. A line gives a mount that isn't its own parent, or else an error that names the line.
 6. No snapshot is left out silently, nor is any line that's neither blank nor a comment, and nothing
    in the folder is changed.
-7. Valid snapshots are accepted, and an error names a line that has the problem that it states.
+7. Valid snapshots are accepted, and every error is true of the snapshot or the line that it names.
+8. I never get an answer from a folder in which a snapshot has no mounts.
 
 ## Other rules
+- An unmount follows the mount's own group. Linux follows the group of the mount's *parent*, and
+  removes what's mounted at the same place under each of the parent's peers and slaves. The two
+  usually agree on copies that propagation made. But a bind mount elsewhere is in the reach though
+  Linux would keep it, and a copy that was later made private isn't in the reach though Linux would
+  remove it.
+- The reach goes on to the slaves of slaves, to any depth.
+- Any child covers its parent, wherever it's mounted, even if it's in the reach itself.
+- A parent or a master group that no snapshot shows is accepted. So a mistyped parent covers
+  nothing, and a chain stops at a group whose members are all in namespaces that have no file.
+- A snapshot needs no closing line, and nothing checks that the files were taken at the same moment.
+- A snapshot that's empty, or has only blank lines and comments, is refused with an error of its
+  own, which names the snapshot and no line. A folder with no files loads, and `Snapshots.of` takes
+  an empty list.
 - Every entry in the folder is read as a snapshot, even a hidden one. A subfolder, a pipe, an
   unreadable file or a link that leads out of the folder fails the load.
 - Two files that show the same namespace, such as `host` and `host~`, count as two namespaces.
 - A line ends at LF or CR LF. A comment with a lone CR in the middle is a bad line, since it could
-  hide mounts. So is a line that begins with a byte order mark. Their errors speak of the line's
-  fields, and not of the CR or the mark.
+  hide mounts.
+- A line whose first three bytes are a byte order mark (EF BB BF) is a bad line. Its error names the
+  mark, whatever else is wrong with the line.
+- Otherwise, take a line that has a CR inside it, once the white space at its ends is set aside. If
+  it begins with `#`, or doesn't have six fields, its error names the carriage return. Any other
+  such line is judged by its fields, so a mount point may have a CR.
 - One bad line fails the whole load. So does an id that's used twice in a file, a loop of parents,
-  or a group that is its own master at any distance. The error names one of the lines at fault.
+  or a group that is its own master at any distance. The error names one of the lines at fault. If
+  several files are at fault, any one of them may be named.
 - The slaves of a group that has no member in any snapshot don't reach each other.
 - Peers may name different masters. An unmount that reaches one of them reaches them all.
 - A mount point is kept as bytes and isn't normalized. Messages quote an unusual one, show U+FFFD
