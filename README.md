@@ -28,15 +28,15 @@ fn main() {
 
 | Call | Returns | Fails with |
 |-|-|-|
-| `Snapshots.load(folder)` | The snapshots in a folder | `io.Error`, `BadLine` |
+| `Snapshots.load(folder)` | The snapshots in a folder | `io.Error`, `BadLine`, `NoMounts` |
 | `Snapshots.of(mounts)` | The same, from mounts that you already have | `BadLine` |
 | `snapshots.reach(namespace, id)` | The copies, starting with that mount | `Refusal`, `UnknownMount` |
 | `snapshots.get(namespace, id)` | One mount, or none | |
-| `parse_snapshot(namespace, contents)` | One file's mounts | `BadLine` |
+| `parse_snapshot(namespace, contents)` | One file's mounts | `BadLine`, `NoMounts` |
 | `parse_line(namespace, line_number, line)` | One mount | `BadLine` |
 
-The last two, `Mount` and `BadLine` are in the module `local/unmount/snapshot`. A `Refusal` has
-`blockers`, each with its `mount` and the mounts that it's `covered_by`.
+The last two, `Mount`, `BadLine` and `NoMounts` are in the module `local/unmount/snapshot`. A
+`Refusal` has `blockers`, each with its `mount` and the mounts that it's `covered_by`.
 
 To try the demo:
 
@@ -58,6 +58,11 @@ spaces or tabs. Blank lines and lines that begin with `#` are skipped.
 - A mount point begins with `/`. Spaces, tabs, LFs and backslashes in it are written in octal, as in
   /proc/PID/mountinfo. Any other byte may be written in octal or as it is.
 - The state is `busy` if something holds the mount open, and otherwise `idle`.
+- A file must have at least one mount, since a real namespace always does.
+
+**A namespace with no file, or a file that's cut short after one of its mounts, can hide a busy
+copy.** The load can't tell, and you may get a reach where a refusal was due. So check that every
+capture finished.
 
 Loading two million mounts takes about 2 seconds and 1.3 GB. A question then takes time in
 proportion to the copies and children that it finds.
@@ -78,20 +83,21 @@ Of reading the snapshots:
   parent. It fails just when the line breaks the format, and then names the line and a problem that
   it has. format.stet states the format.
 - `parse_snapshot` gives one mount for each line that's neither blank nor a comment, in order and
-  with its line number. Otherwise it names the first line that breaks the format.
+  with its line number, and never an empty list. Otherwise it names the first line that breaks the
+  format. It says that the snapshot has no mounts just when every line is blank or a comment.
 - `Snapshots.of` keeps every mount that it's given, and adds none. It fails just when an id is used
   twice in a namespace, or parents or masters form a loop. The line that it names has that problem.
 - `Snapshots.load` reads every name that the folder lists, and holds just the mounts that are
-  written in those files. It fails only if the listing or a read fails, or for one of the faults
-  above. It sets no limit of its own on a file's size.
+  written in those files. It never succeeds if one of them has no mounts. It fails only if the
+  listing or a read fails, or for one of the faults above, in the snapshot that it names. It sets no
+  limit of its own on a file's size.
 - None of these four panics, and the first three always end.
 
 The compiler also checks that `Snapshots.load` can only read files, and never change them.
 
 The proofs stop at the folder. They take what `grants` lists and reads as given, and assume that it
-doesn't panic. They can't tell that a namespace has no file, or that a file was cut short after a
-line or inside a comment, or changed during the load. They don't cover time or running out of
-memory.
+doesn't panic. They can't tell that a namespace has no file, or that a file was cut short after
+one of its mounts, or changed during the load. They don't cover time or running out of memory.
 
 These are only tested: that real folders load, with odd names, pipes, links and very large files;
 that a failing disk never gives a smaller reach; the order of the copies after the first; the

@@ -5,8 +5,8 @@ part of unmount
 // Reads a folder that has one snapshot for each namespace, which is named by its file.
 //
 // Nothing in the folder is skipped, since a snapshot that was left out might hold a busy copy. So
-// a subfolder or an unreadable file fails the call.
-pub fn Snapshots.load(folder: grants.Readable) -> Snapshots fails io.Error | BadLine
+// a subfolder, an unreadable file or a file with no mounts fails the call.
+pub fn Snapshots.load(folder: grants.Readable) -> Snapshots fails io.Error | BadLine | NoMounts
     uses files.read {
   claim never panics
 
@@ -20,7 +20,15 @@ pub fn Snapshots.load(folder: grants.Readable) -> Snapshots fails io.Error | Bad
     }
   }
 
-  // It only fails if the folder or one of its files can't be read, or a line has the fault named.
+  // There's never an answer from a folder in which a snapshot has no mounts.
+  claim if succeeds {
+    any grants.Readable.list_names(_, listed) returned names {
+      listed == "." and every name in names { result.has_namespace(name) }
+    }
+  }
+
+  // It only fails if the folder or one of its files can't be read, or a line or a file has the
+  // fault named.
   claim if fails io.Error(_) {
     grants.Readable.list_names(_, ".") failed _
       or any grants.Readable.list_names(_, _) returned names {
@@ -41,15 +49,31 @@ pub fn Snapshots.load(folder: grants.Readable) -> Snapshots fails io.Error | Bad
       }
   }
 
+  claim if fails NoMounts(error) {
+    any grants.Readable.read(_, file, _) returned contents {
+      file == error.namespace and snapshot.are_all_skipped(contents.line_list())
+    }
+  }
+
   var mounts = List<Mount>()
   names = folder.list_names(".")
   for at, name in names {
     invariant are_read_from(names[..at], mounts)
+    invariant every done in names[..at] { has_mount_in(done, mounts) }
 
+    spec before = mounts
     mounts.append(parse_snapshot(name, folder.read(name)))
+    prove mounts[before.size].namespace == name
+    prove every done in names[..at] { has_mount_in(done, mounts) }
   }
 
-  Snapshots.of(mounts)
+  snapshots = Snapshots.of(mounts)
+  prove every mount in mounts {
+    snapshots.holds(mount) and snapshots.has_namespace(mount.namespace)
+  }
+
+  prove every name in names { snapshots.has_namespace(name) }
+  snapshots
 }
 
 // True if each of these files was read, and the mounts are just the ones that their lines describe.
@@ -65,6 +89,14 @@ spec fn are_read_from(names: [Text], mounts: [Mount]) -> Bool {
       }
     }
     and if names.all_distinct(name => name) { are_in_line_order(mounts) }
+}
+
+spec fn Snapshots.has_namespace(self, namespace: Str) -> Bool {
+  any mount: Mount { mount.namespace == namespace and @holds(mount) }
+}
+
+spec fn has_mount_in(namespace: Str, mounts: [Mount]) -> Bool {
+  any mount in mounts { mount.namespace == namespace }
 }
 
 // True if each namespace's mounts are in the order of their lines, so that none is there twice.

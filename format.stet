@@ -33,6 +33,10 @@ internal spec fn is_first_fault(lines: [List<u8>], error: BadLine) -> Bool {
     }
 }
 
+internal spec fn are_all_skipped(lines: [List<u8>]) -> Bool {
+  every line in lines { is_skipped(line) }
+}
+
 spec fn is_skipped(line: [u8]) -> Bool {
   line.first_where(byte => not byte.is_space()) is none | some('#') and not line.trim().has('\r')
 }

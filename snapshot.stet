@@ -60,13 +60,29 @@ internal fn Mount.bad_line(self, problem: Problem) -> BadLine {
   BadLine { namespace: @namespace, line_number: @line_number, problem }
 }
 
-// Reads the mounts of one namespace. Blank lines and lines that begin with # are skipped.
-pub fn parse_snapshot(namespace: Str, contents: [u8]) -> List<Mount> fails BadLine {
+// A real namespace always has a mount, so a snapshot with none is a capture that failed. If it were
+// accepted, a busy copy in that namespace would go unseen.
+pub data NoMounts { namespace: Text }
+
+NoMounts is Shown {
+  fn text(self) -> LogLine { "snapshot {@namespace} has no mounts" }
+}
+
+// Reads the mounts of one namespace, which must have at least one. Blank lines and lines that begin
+// with # are skipped.
+pub fn parse_snapshot(namespace: Str, contents: [u8]) -> List<Mount> fails BadLine | NoMounts {
   claim never panics
   claim terminates
-  claim if succeeds { are_mounts_of(namespace, contents.line_list(), result) }
-  claim if fails error {
+  claim if succeeds {
+    result.size >= 1 and are_mounts_of(namespace, contents.line_list(), result)
+  }
+
+  claim if fails BadLine(error) {
     error.namespace == namespace and is_first_fault(contents.line_list(), error)
+  }
+
+  claim if fails NoMounts(error) {
+    error.namespace == namespace and are_all_skipped(contents.line_list())
   }
 
   var mounts = List<Mount>()
@@ -76,6 +92,7 @@ pub fn parse_snapshot(namespace: Str, contents: [u8]) -> List<Mount> fails BadLi
     if not is_comment_or_blank(line) { mounts.push(parse_line(namespace, index + 1, line)) }
   }
 
+  if mounts.is_empty() { fail NoMounts { namespace } }
   mounts
 }
 

@@ -88,7 +88,17 @@ test "comments and blank lines are skipped, but count as lines" {
   mounts =
     parse_snapshot("web", "# taken at noon\r\n1 - / - - idle\r\n \n  # next\n2 1 /#a - - idle")
   expect mounts.map(mount => (mount.id, mount.line_number)) == [(1, 2), (2, 5)]
-  expect parse_snapshot("web", "").is_empty()
+}
+
+test "a snapshot that's empty, or has only blank lines and comments, is refused" {
+  contents = each("", "\n", " \t\r\n", "# id par", "# id parent\n   \n\n", "#1 - / - - busy\n")
+  expect parse_snapshot("web", contents) fails NoMounts(error)
+    and error.namespace == "web"
+    and "{error}" == "snapshot web has no mounts"
+}
+
+test "a snapshot's name can't forge a line of a message" {
+  expect "{NoMounts { namespace: "a\nb" }}" == `snapshot "a\x0ab" has no mounts`
 }
 
 test "a comment can't hide the lines of a file that ends them with a lone CR" {
@@ -97,7 +107,7 @@ test "a comment can't hide the lines of a file that ends them with a lone CR" {
     ..,
   }
 
-  expect parse_snapshot("web", "# taken at noon\r\r\n\r# next\r").is_empty()
+  expect parse_snapshot("web", "# taken at noon\r\r\n\r# next\r") fails NoMounts(_)
 }
 
 test "an indented line isn't skipped" {
@@ -116,7 +126,8 @@ test "a long line isn't skipped or cut short" {
 
 test "an error names the snapshot and its first bad line" {
   expected = BadLine { namespace: "web", line_number: 3, problem: :own_parent }
-  expect parse_snapshot("web", "1 - / - - idle\n\n2 2 /a - - idle\nnonsense\n") fails expected
+  expect parse_snapshot("web", "1 - / - - idle\n\n2 2 /a - - idle\nnonsense\n") fails BadLine(error)
+    and error == expected
   expect "{expected}" == "snapshot web, line 3: the mount is its own parent (write - for a root)"
 }
 

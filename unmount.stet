@@ -9,7 +9,7 @@ import idmap { Groups, Id, IdMap, NamedIdMap }
 import io
 import system
 import ./loops
-import ./snapshot { BadLine, GroupNumber, Mount, Problem, parse_snapshot }
+import ./snapshot { BadLine, GroupNumber, Mount, NoMounts, Problem, parse_snapshot }
 
 // An id only has to be unique in its namespace, but a group's number is the same in all of them.
 type MountName = (Text, u64)

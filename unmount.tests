@@ -14,6 +14,8 @@ test "an id names a different mount in each namespace" {
   expect snapshots.get("web", 2) is none and snapshots.get("db", 1) is none
 }
 
+test "an empty list of mounts is accepted" { expect Snapshots.of([]).get("host", 1) is none }
+
 test "an id can't be used twice in one namespace" {
   expect snapshots_of([("web", "1 - / - - idle\n1 - /a - - busy")]) fails BadLine {
     namespace: "web",

@@ -35,6 +35,13 @@ mount 63 at /mnt/logs in namespace backup is covered by mount 64 at /mnt/logs/ol
 mount 42 at /var/log/app in namespace web is busy
 END
 
+# A capture that failed mustn't hide the busy copy in web.
+mkdir "$work/failed"
+cp demo/snapshots/host "$work/failed"
+: > "$work/failed/web"
+run 1 "$work/failed" host 22
+grep -q "snapshot web has no mounts" "$work/printed"
+
 # A pipe mustn't hang the load, and a link mustn't lead out of the folder.
 mkdir "$work/odd"
 echo "1 - / 1 - idle" | tee "$work/outside" > "$work/odd/host"

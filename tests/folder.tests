@@ -1,7 +1,7 @@
 import grants
 import io
 import system { FakeDisk }
-import ../snapshot { BadLine }
+import ../snapshot { BadLine, NoMounts }
 import ../unmount { Refusal, Snapshots, UnknownMount }
 
 fn disk_with_snapshots() -> FakeDisk {
@@ -42,6 +42,32 @@ test "an empty folder has no mounts" {
 test "a bad line is named by its file" {
   Fs.write_file("job", "1 - / - - idle\n2 1 /in - 7 bu")
   expect load() fails BadLine { namespace: "job", line_number: 2, problem: :bad_state }
+}
+
+test "a file with no mounts fails the load, wherever it's listed" {
+  name = each(".job", "job", "web", "zoo")
+  Fs.write_file(name, each("", "# id parent\n   \n\n"))
+  expect load() fails NoMounts(error) and error.namespace == name
+}
+
+// Leaves the folder with `host`, whose mount 21 is in group 7, and a `web` with these contents.
+fn load_with_web(contents: [u8]) -> Snapshots {
+  Fs.write_file("host", "20 - / - - busy\n21 20 /srv/data 7 - idle\n")
+  Fs.write_file("web", contents)
+  load()
+}
+
+test "one mount is enough for a snapshot" {
+  expect load_with_web("40 - / - - busy").reach("host", 21).map(mount => "{mount}")
+    == ["mount 21 at /srv/data in namespace host"]
+}
+
+test "a file whose only mount is on a bad line is refused for that line" {
+  expect load_with_web("# header\n41 40 /data - 7 Busy") fails BadLine {
+    namespace: "web",
+    line_number: 2,
+    problem: :bad_state,
+  }
 }
 
 test "a subfolder isn't skipped" {

@@ -1,6 +1,6 @@
 // Compares the package with a slow model that's written from SPEC.md, and shares none of its code.
 
-import ../snapshot { BadLine, Mount, Problem, parse_snapshot }
+import ../snapshot { BadLine, Mount, NoMounts, Problem, parse_snapshot }
 import ../unmount { Refusal, Snapshots }
 
 // With so few values, generated mounts often share a group or a parent.
@@ -31,10 +31,15 @@ fn Line.written(self) -> Text {
 fn Line.name(self) -> Text { "{@namespace.name}:{@id}" }
 fn name_of(mount: Mount) -> Text { "{mount.namespace}:{mount.id}" }
 
+// A namespace with no lines is left out, after checking that its snapshot would be refused.
 fn build(lines: [Line]) -> Snapshots {
   Snapshots.of(Namespace.all.flat_map(namespace => {
     own = lines.filter(line => line.namespace == namespace)
-    parse_snapshot(namespace.name, own.map(line => line.written()).join("\n"))
+    contents = own.map(line => line.written()).join("\n")
+    if not own.is_empty() { return parse_snapshot(namespace.name, contents) }
+    expect parse_snapshot(namespace.name, contents) fails NoMounts(error)
+      and error.namespace == namespace.name
+    List<Mount>()
   }))
 }
 
