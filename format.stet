@@ -62,8 +62,11 @@ spec fn is_well_formed(line: [u8]) -> Bool {
   every problem: Problem { not has_problem(line, problem) }
 }
 
-// True if the problem's message is true of this line, taken by itself.
+// True if the problem's message is true of this line, taken by itself, and may be the one named. A
+// byte order mark comes before any other problem.
 spec fn has_problem(line: [u8], problem: Problem) -> Bool {
+  if line is [0xef, 0xbb, 0xbf, ..] { return problem == :byte_order_mark }
+
   [id, parent, path, peer_group, slave_of, state] =
     fields_of(line) else return problem == :wrong_field_count
 
@@ -76,7 +79,8 @@ spec fn has_problem(line: [u8], problem: Problem) -> Bool {
     :bad_peer_group => peer_group != "-" and number_in(peer_group) is none | some(0)
     :bad_slave_of => slave_of != "-" and number_in(slave_of) is none | some(0)
     :bad_state => state != "busy" and state != "idle"
-    :wrong_field_count | :duplicate_id | :parent_loop | :master_loop => false
+    :wrong_field_count | :byte_order_mark => false
+    :duplicate_id | :parent_loop | :master_loop => false
   }
 }
 

@@ -44,6 +44,7 @@ pub table Problem   | message: Str {
   duplicate_id      | "an earlier line has the same id"
   parent_loop       | "the mount is its own ancestor"
   master_loop       | "the mount's peer group is a slave of itself, directly or through other groups"
+  byte_order_mark   | "the line begins with a byte order mark"
 }
 
 pub data BadLine { namespace: Text, line_number: Int, problem: Problem }
@@ -121,8 +122,14 @@ pub fn parse_line(namespace: Str, line_number: Int, line: [u8]) -> Mount fails B
   claim if fails error { has_problem(line, error.problem) }
 
   parse_fields(namespace, line_number, split_fields(line)) catch problem {
-    fail BadLine { namespace, line_number, problem }
+    fail BadLine { namespace, line_number, problem: problem_to_name(line, problem) }
   }
+}
+
+// A line with a byte that an editor doesn't show looks right, so its error names that byte in place
+// of what's wrong with its fields.
+fn problem_to_name(line: [u8], field_problem: Problem) -> Problem {
+  if line.starts_with([0xef, 0xbb, 0xbf]) { :byte_order_mark } else { field_problem }
 }
 
 // words() would also split at a CR or a form feed, which Linux doesn't escape in a mount point.

@@ -56,6 +56,32 @@ test problem_with {
   "2 1 /a - - bus"                     => :bad_state
 }
 
+test "a byte order mark is named, whatever follows it" {
+  rest = each("", "1 - / - - idle", " 1 - / - - idle", "# header", "2 2 a 0 0 bus", "# a\rb")
+  expect parse_line("web", 4, concat([[0xef, 0xbb, 0xbf], rest])) fails error
+    and error.problem == :byte_order_mark
+    and "{error}" == "snapshot web, line 4: the line begins with a byte order mark"
+}
+
+test "only a whole mark at the very start of a line is named" {
+  start = each(concat([" ", [0xef, 0xbb, 0xbf]]), concat([[0xef, 0xbb]]), concat([[0xff, 0xfe]]))
+  expect parse_line("web", 1, concat([start, "1 - / - - idle"])) fails BadLine {
+    problem: :bad_id,
+    ..,
+  }
+
+  expect parse_line("web", 1, concat(["1 - /", start.trim(), " - - idle"])) succeeds
+}
+
+test "a byte order mark is named on a later line too" {
+  contents = concat(["1 - / - - idle\n", [0xef, 0xbb, 0xbf], "2 1 /a - - idle"])
+  expect parse_snapshot("web", contents) fails BadLine {
+    line_number: 2,
+    problem: :byte_order_mark,
+    ..,
+  }
+}
+
 fn dash_or(number: u64?) -> Text {
   if number is some(n) { "{n}" } else { "-" }
 }

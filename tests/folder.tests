@@ -70,6 +70,15 @@ test "a file whose only mount is on a bad line is refused for that line" {
   }
 }
 
+test "a file that begins with a byte order mark is refused for it, even if that's all it has" {
+  contents = concat([[0xef, 0xbb, 0xbf], each("# header\n40 - / - - busy", "")])
+  expect load_with_web(contents) fails BadLine {
+    namespace: "web",
+    line_number: 1,
+    problem: :byte_order_mark,
+  }
+}
+
 test "a subfolder isn't skipped" {
   Fs.write_file("more/job", "3 - /in - 7 busy")
   expect load() fails io.Error { path: "more", reason: :is_folder, .. }
