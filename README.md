@@ -46,7 +46,8 @@ To try the demo:
 
 ## Snapshots
 Each file in the folder is one namespace, and gives it its name. A line has six fields, separated by
-spaces or tabs. Blank lines and lines that begin with `#` are skipped.
+spaces or tabs. Blank lines and lines that begin with `#` are skipped. Lines end in LF or CR LF, and
+mustn't begin with a byte order mark.
 
     # id  parent  mount point    peer group  slave of  state
     60    -       /              -           -         busy
@@ -81,7 +82,9 @@ Of a question:
 Of reading the snapshots:
 - `parse_line` gives a mount whose six fields are the ones that are written, and which isn't its own
   parent. It fails just when the line breaks the format, and then names the line and a problem that
-  it has. format.stet states the format.
+  it has. That's a byte order mark if the line begins with one. If not, it's a carriage return just
+  when there's one inside a comment, or inside a line that doesn't have six fields. format.stet
+  states the format.
 - `parse_snapshot` gives one mount for each line that's neither blank nor a comment, in order and
   with its line number, and never an empty list. Otherwise it names the first line that breaks the
   format. It says that the snapshot has no mounts just when every line is blank or a comment.

@@ -63,9 +63,10 @@ spec fn is_well_formed(line: [u8]) -> Bool {
 }
 
 // True if the problem's message is true of this line, taken by itself, and may be the one named. A
-// byte order mark comes before any other problem.
+// byte order mark comes before any other problem, and then a stray CR.
 spec fn has_problem(line: [u8], problem: Problem) -> Bool {
   if line is [0xef, 0xbb, 0xbf, ..] { return problem == :byte_order_mark }
+  if has_stray_cr(line) { return problem == :carriage_return }
 
   [id, parent, path, peer_group, slave_of, state] =
     fields_of(line) else return problem == :wrong_field_count
@@ -79,9 +80,14 @@ spec fn has_problem(line: [u8], problem: Problem) -> Bool {
     :bad_peer_group => peer_group != "-" and number_in(peer_group) is none | some(0)
     :bad_slave_of => slave_of != "-" and number_in(slave_of) is none | some(0)
     :bad_state => state != "busy" and state != "idle"
-    :wrong_field_count | :byte_order_mark => false
+    :wrong_field_count | :byte_order_mark | :carriage_return => false
     :duplicate_id | :parent_loop | :master_loop => false
   }
+}
+
+// True if there's a CR inside a comment, or inside a line that doesn't have six fields.
+spec fn has_stray_cr(line: [u8]) -> Bool {
+  line.trim().has('\r') and (line.trim().first() == '#' or fields_of(line).size != 6)
 }
 
 spec fn is_written_as(number: u64?, field: [u8]) -> Bool {

@@ -45,6 +45,7 @@ pub table Problem   | message: Str {
   parent_loop       | "the mount is its own ancestor"
   master_loop       | "the mount's peer group is a slave of itself, directly or through other groups"
   byte_order_mark   | "the line begins with a byte order mark"
+  carriage_return   | "the line has a carriage return inside it, and lines must end in LF or CR LF"
 }
 
 pub data BadLine { namespace: Text, line_number: Int, problem: Problem }
@@ -129,7 +130,12 @@ pub fn parse_line(namespace: Str, line_number: Int, line: [u8]) -> Mount fails B
 // A line with a byte that an editor doesn't show looks right, so its error names that byte in place
 // of what's wrong with its fields.
 fn problem_to_name(line: [u8], field_problem: Problem) -> Problem {
-  if line.starts_with([0xef, 0xbb, 0xbf]) { :byte_order_mark } else { field_problem }
+  if line.starts_with([0xef, 0xbb, 0xbf]) { return :byte_order_mark }
+
+  // A mount point may have a CR, so a CR isn't blamed in a line that has the shape of a mount.
+  text = line.trim()
+  is_misshapen = text.starts_with("#") or field_problem == :wrong_field_count
+  if is_misshapen and text.has('\r') { :carriage_return } else { field_problem }
 }
 
 // words() would also split at a CR or a form feed, which Linux doesn't escape in a mount point.

@@ -51,7 +51,17 @@ test problem_with {
   "2 1 /a 0 - idle"                    => :bad_peer_group
   "2 1 /a shared:1 - idle"             => :bad_peer_group
   "2 1 /a - 0 idle"                    => :bad_slave_of
-  "2 1 /a -\r- idle"                   => :wrong_field_count
+  "2 1 /a -\r- idle"                   => :carriage_return
+  "2 1 /a - - idle\r3 1 /b - - idle"   => :carriage_return
+  "a\rb"                               => :carriage_return
+  "# a\rb"                             => :carriage_return
+  "# a b c d\r e"                      => :carriage_return
+  " \t#a b c d\r e f"                  => :carriage_return
+  "# a b c d e\r"                      => :bad_id
+  "\r2 1 /a - -\r "                    => :wrong_field_count
+  "2\r 1 /a - - idle"                  => :bad_id
+  "2 1 /a\rb - - idle"                 => none
+  "2 1 /#\rb - - Idle"                 => :bad_state
   "2 1 /a - - idle\r\n"                => none
   "2 1 /a - - bus"                     => :bad_state
 }
@@ -128,10 +138,10 @@ test "a snapshot's name can't forge a line of a message" {
 }
 
 test "a comment can't hide the lines of a file that ends them with a lone CR" {
-  expect parse_snapshot("web", "# taken at noon\r1 - / - - busy\r") fails BadLine {
-    line_number: 1,
-    ..,
-  }
+  expect parse_snapshot("web", "# taken at noon\r1 - / - - busy\r") fails BadLine(error)
+    and error == BadLine { namespace: "web", line_number: 1, problem: :carriage_return }
+    and error.problem.message
+      == "the line has a carriage return inside it, and lines must end in LF or CR LF"
 
   expect parse_snapshot("web", "# taken at noon\r\r\n\r# next\r") fails NoMounts(_)
 }

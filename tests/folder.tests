@@ -79,6 +79,33 @@ test "a file that begins with a byte order mark is refused for it, even if that'
   }
 }
 
+test "a file whose lines end in a lone CR is refused for that" {
+  contents = each("40 - / - - busy\r41 40 /data - 7 busy\r", "# a b c d\r e")
+  expect load_with_web(contents) fails BadLine {
+    namespace: "web",
+    line_number: 1,
+    problem: :carriage_return,
+  }
+}
+
+test "a CR in a mount point is neither refused nor blamed for another problem" {
+  copies = load_with_web("41 - /data\r/db - 7 idle").reach("host", 21)
+  expect copies.map(mount => "{mount.namespace}:{mount.id}") == ["host:21", "web:41"]
+  expect load_with_web("41 - /data\r/db - 7 Idle") fails BadLine {
+    namespace: "web",
+    line_number: 1,
+    problem: :bad_state,
+  }
+}
+
+test "the CR of a CR LF isn't blamed for a missing field" {
+  expect load_with_web("41 40 /data - 7\r\n") fails BadLine {
+    namespace: "web",
+    line_number: 1,
+    problem: :wrong_field_count,
+  }
+}
+
 test "a subfolder isn't skipped" {
   Fs.write_file("more/job", "3 - /in - 7 busy")
   expect load() fails io.Error { path: "more", reason: :is_folder, .. }
