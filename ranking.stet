@@ -89,6 +89,7 @@ fn search(node_count: Size, edges: [Edge]) -> List<Int> fails Ring {
   var visits = List.filled(node_count, Visit.unseen), ranks = List.filled(node_count, 0)
   var path = List<Edge>(), next_rank = 0
   for start in 0..node_count {
+    // Once every node is ranked, this is what puts all the edges in order.
     invariant are_ranked_rightly(edges, visits, ranks, next_rank)
     invariant path.is_empty() and every visit in visits { visit is not :on_path(_) }
 
