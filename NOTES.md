@@ -14,6 +14,11 @@ None.
    in the folder is changed.
 7. Valid snapshots are accepted, and every error is true of the snapshot or the line that it names.
 8. I never get an answer from a folder in which a snapshot has no mounts.
+9. If I follow a plan in order, no step removes a copy that's busy or still covered, and each removes
+   just what it says.
+10. A plan removes every affected mount once, and no other mount.
+11. I'm refused a plan only if no order of steps would work, and the refusal names at least one busy
+    or covered mount.
 
 ## Other rules
 - An unmount follows the mount's own group. Linux follows the group of the mount's *parent*, and
@@ -22,7 +27,19 @@ None.
   Linux would keep it, and a copy that was later made private isn't in the reach though Linux would
   remove it.
 - The reach goes on to the slaves of slaves, to any depth.
-- Any child covers its parent, wherever it's mounted, even if it's in the reach itself.
+- Any child covers its parent, wherever it's mounted, even if it's in the reach itself. In a plan it
+  stops covering once an earlier step has removed it, and no sooner.
+- A plan's *wanted* mounts are the ones that I name and their children, to any depth. Its *affected*
+  mounts are those, and every copy that a chain leads to from one. The order of my list, repeats and
+  overlapping trees make no difference to a plan or a refusal.
+- A step unmounts a wanted mount that's still there, and removes its reach among the mounts that are
+  left. It's only taken if that reach wouldn't be refused. Of the mounts that could go next, it's the
+  highest id in the namespace whose name is first in byte order.
+- If my list has an unknown mount, the error names the first one, and comes before any refusal.
+- A refused plan gives no steps. It names each affected mount that's busy or has a child that isn't
+  affected, with just those children. If there's none, it names each affected mount that's still
+  covered after every possible step, with the children that it still has.
+- A plan or a refusal for 100,000 mounts takes a few seconds at most, however they're arranged.
 - A parent or a master group that no snapshot shows is accepted. So a mistyped parent covers
   nothing, and a chain stops at a group whose members are all in namespaces that have no file.
 - A snapshot needs no closing line, and nothing checks that the files were taken at the same moment.
