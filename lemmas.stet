@@ -18,25 +18,30 @@ proof fn is_chain(snapshots: Snapshots, from: Mount, to: Mount, steps: Steps) {
   claim snapshots.leads_to(from, to)
 }
 
-spec fn Snapshots.is_closed(self, ids: [Id<Mount>]) -> Bool {
-  every from in ids {
+spec fn Snapshots.is_closed(self, ids: Set<Id<Mount>>) -> Bool {
+  every from: Id<Mount> {
     every to: Id<Mount> {
-      if @peers.owner_of(from) is some(group) and @receives(group, to) { ids.has(to) }
+      if ids.has(from) and @peers.owner_of(from) is some(group) and @receives(group, to) {
+        ids.has(to)
+      }
     }
   }
 }
 
-spec fn Snapshots.has_all_within(self, ids: [Id<Mount>], start: Id<Mount>, steps: Int) -> Bool {
+spec fn Snapshots.has_all_within(self, ids: Set<Id<Mount>>, start: Id<Mount>, steps: Int) -> Bool {
   every mount: Mount {
     if @mounts.get(start) is some(asked) and @leads_within(asked, mount, steps) {
-      @mounts.find((mount.namespace, mount.id)) is some(id)
-        and ids.has(id)
-        and @mounts.get(id) == mount
+      @is_in(ids, mount)
     }
   }
 }
 
-proof fn chains_stay_inside(snapshots: Snapshots, ids: [Id<Mount>], start: Id<Mount>, steps: Int) {
+proof fn chains_stay_inside(
+  snapshots: Snapshots,
+  ids: Set<Id<Mount>>,
+  start: Id<Mount>,
+  steps: Int,
+) {
   require ids.has(start) and snapshots.is_closed(ids)
   claim snapshots.has_all_within(ids, start, steps)
 

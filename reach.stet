@@ -91,42 +91,54 @@ pub fn Snapshots.reach(self, namespace: Str, id: u64) -> List<Mount> fails Unkno
   claim if fails Refusal(refusal) { refusal.blockers.all_distinct(blocker => blocker.mount) }
   claim if fails UnknownMount(error) { error.namespace == namespace and error.id == id }
 
-  start = @mounts.find((copy namespace, id)) else fail UnknownMount { namespace, id }
-  copies = @copies_of(start)
+  start = @id_of(namespace, id)
+  var seen = Set<Id<Mount>>()
+  copies = @copies_of(start, edit seen)
   proof never_leads_to_master(self, @mounts.at(start))
-  blockers = copies.filter_map(copy_id => @blocker_at(copy_id))
+  nothing = Set<Id<Mount>>()
+  blockers = copies.filter_map(copy_id => @blocker_at(copy_id, nothing))
   if not blockers.is_empty() { fail Refusal { blockers } }
   copies.map(copy_id => @mounts.at(copy_id))
 }
 
-// Searches breadth first. Each group is visited once, so the time is linear in the copies found.
-fn Snapshots.copies_of(self, start: Id<Mount>) -> List<Id<Mount>> {
+fn Snapshots.id_of(self, namespace: Str, id: u64) -> Id<Mount> fails UnknownMount {
+  @mounts.find((copy namespace, id)) else fail UnknownMount { namespace, id }
+}
+
+// True if the set has this mount's id.
+spec fn Snapshots.is_in(self, ids: Set<Id<Mount>>, mount: Mount) -> Bool {
+  @holds(mount) and @mounts.find((mount.namespace, mount.id)) is some(id) and ids.has(id)
+}
+
+// Returns the copies that earlier searches haven't seen, and adds them to `seen`. It searches
+// breadth first, and visits each group once, so the time is linear in the copies found.
+fn Snapshots.copies_of(self, start: Id<Mount>, edit seen: Set<Id<Mount>>) -> List<Id<Mount>> {
   require @mounts.has(start)
+  proved require @is_closed(seen) and not seen.has(start)
   claim result.first() == start
   claim every id in result {
-    @mounts.has(id) and @leads_to(@mounts.at(start), @mounts.at(id))
+    @mounts.has(id) and @leads_to(@mounts.at(start), @mounts.at(id)) and not (old seen).has(id)
   }
 
   claim every mount: Mount {
-    if @leads_to(@mounts.at(start), mount) {
-      any id in result { @mounts.at(id) == mount }
-    }
+    if @leads_to(@mounts.at(start), mount) { @is_in(seen, mount) }
   }
 
-  claim result.all_distinct(id => id)
+  claim every id: Id<Mount> { seen.has(id) == ((old seen).has(id) or result.has(id)) }
+  claim result.all_distinct(id => id) and @is_closed(seen)
 
   var found: List<Id<Mount>> = [start]
-  var seen = Set<Id<Mount>>(), visited = Set<Id<Group>>()
+  var visited = Set<Id<Group>>()
   seen.add(start)
   var next = 0
   while next < found.size {
     decreases @mounts.by_id.size() - next
     invariant next <= found.size and found.first() == start
-    invariant every id: Id<Mount> { seen.has(id) == found.has(id) }
+    invariant every id: Id<Mount> { seen.has(id) == ((old seen).has(id) or found.has(id)) }
     invariant found.all_distinct(id => id)
 
     invariant every id in found {
-      @mounts.has(id) and @leads_to(@mounts.at(start), @mounts.at(id))
+      @mounts.has(id) and @leads_to(@mounts.at(start), @mounts.at(id)) and not (old seen).has(id)
     }
 
     invariant every i in 0..next {
@@ -156,8 +168,8 @@ fn Snapshots.copies_of(self, start: Id<Mount>) -> List<Id<Mount>> {
     add_unseen(edit found, edit seen, @slaves.members_of(group))
   }
 
-  prove every steps: Steps { @has_all_within(found, start, steps.count) } by {
-    chains_stay_inside(self, found, start, steps.count)
+  prove every steps: Steps { @has_all_within(seen, start, steps.count) } by {
+    chains_stay_inside(self, seen, start, steps.count)
   }
 
   found
@@ -168,11 +180,14 @@ spec fn Snapshots.receives(self, group: Id<Group>, id: Id<Mount>) -> Bool {
 }
 
 fn add_unseen(edit found: List<Id<Mount>>, edit seen: Set<Id<Mount>>, ids: [Id<Mount>]) {
-  proved require every id: Id<Mount> { seen.has(id) == found.has(id) }
+  proved require every id in found { seen.has(id) }
   proved require found.all_distinct(id => id)
 
   claim found.size >= old found.size and found[..old found.size] == old found
-  claim every id: Id<Mount> { seen.has(id) == found.has(id) }
+  claim every id: Id<Mount> {
+    found.has(id) == ((old found).has(id) or (ids.has(id) and not (old seen).has(id)))
+  }
+
   claim every id: Id<Mount> { seen.has(id) == ((old seen).has(id) or ids.has(id)) }
   claim found.all_distinct(id => id)
 

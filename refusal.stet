@@ -38,12 +38,20 @@ spec fn Snapshots.explains(self, blocker: Blocker) -> Bool {
     }
 }
 
-fn Snapshots.blocker_at(self, id: Id<Mount>) -> Blocker? {
+// Says why a mount can't be removed, supposing that the mounts in `gone` have been.
+fn Snapshots.blocker_at(self, id: Id<Mount>, gone: Set<Id<Mount>>) -> Blocker? {
   require @mounts.has(id)
   claim if result is some(blocker) {
-    blocker.mount == @mounts.at(id) and @explains(blocker)
+    blocker.mount == @mounts.at(id)
+      and (blocker.mount.is_busy or blocker.covered_by.size >= 1)
+      and blocker.covered_by.all_distinct(child => child)
+      and every child: Mount {
+        blocker.covered_by.has(child) == (@covers(child, blocker.mount) and not @is_in(gone, child))
+      }
   } else {
-    not @mounts.at(id).is_busy and not @is_covered(@mounts.at(id))
+    not @mounts.at(id).is_busy and every child: Mount {
+      if @covers(child, @mounts.at(id)) { @is_in(gone, child) }
+    }
   }
 
   mount = @mounts.at(id)
@@ -56,6 +64,7 @@ fn Snapshots.blocker_at(self, id: Id<Mount>) -> Blocker? {
     }
   }
 
-  if not mount.is_busy and children.is_empty() { return none }
-  Blocker { mount, covered_by: children.map(child => @mounts.at(child)) }
+  left = children.filter(child => not gone.has(child))
+  if not mount.is_busy and left.is_empty() { return none }
+  Blocker { mount, covered_by: left.map(child => @mounts.at(child)) }
 }

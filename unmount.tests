@@ -145,3 +145,21 @@ test "a very long mount point is shortened, but doesn't push the reason out of a
   expect refusal_of(snapshots_of([("web", "1 - {path} - - busy")]), "web", 1)
     == "mount 1 at \"{path[..1000]}...\" in namespace web is busy"
 }
+
+test "a search leaves out the copies that an earlier one has seen" {
+  snapshots = three_levels()
+  var seen = Set<Id<Mount>>()
+  _ = snapshots.copies_of(snapshots.id_of("pod", 1), edit seen)
+  copies = snapshots.copies_of(snapshots.id_of("host", 1), edit seen)
+  expect copies.map(id => name_of(snapshots.mounts.at(id))) == ["host:1", "web:1", "web:2"]
+}
+
+test "a child that's gone doesn't cover its parent" {
+  snapshots = snapshots_of([("web", "1 - /a - - idle\n2 1 /a/b - - idle\n3 1 /a/c - - idle")])
+  parent = snapshots.id_of("web", 1)
+  var gone = Set.of([snapshots.id_of("web", 2)])
+  expect snapshots.blocker_at(parent, gone) is some(blocker)
+    and blocker.covered_by.map(name_of) == ["web:3"]
+  gone.add(snapshots.id_of("web", 3))
+  expect snapshots.blocker_at(parent, gone) is none
+}
