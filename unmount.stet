@@ -1,8 +1,9 @@
-// Works out, from snapshots of mount trees, every copy that one unmount would remove.
+// Works out, from snapshots of mount trees, every copy that one unmount would remove, and plans the
+// unmount of whole trees.
 
 pub module
 
-part folder, reach, refusal, lemmas
+part folder, reach, refusal, plan, waits, lemmas
 
 import grants
 import idmap { Groups, Id, IdMap, NamedIdMap }
@@ -12,7 +13,7 @@ import ./loops
 import ./snapshot { BadLine, GroupNumber, Mount, NoMounts, Problem, parse_snapshot }
 
 // An id only has to be unique in its namespace, but a group's number is the same in all of them.
-type MountName = (Text, u64)
+pub type MountName = (Text, u64)
 
 type Group { number: GroupNumber }
 
