@@ -1,5 +1,6 @@
 // Compares the package with a slow model that's written from SPEC.md, and shares none of its code.
 
+import random
 import ../snapshot { BadLine, Mount, NoMounts, Problem, parse_snapshot }
 import ../unmount { Refusal, Snapshots }
 
@@ -185,4 +186,126 @@ test "every arrangement of three mounts in three groups agrees with the model" {
   }
 
   expect_same_answers(keep_valid(lines))
+}
+
+// The rest is the model of a plan, which asks for a reach afresh among the lines that are left.
+
+fn is_in_use(lines: [Line], line: Line) -> Bool {
+  line.is_busy or lines.any(child => is_child(child, line))
+}
+
+fn could_go(left: [Line], line: Line) -> Bool {
+  not model_reach(left, line).any(other => is_in_use(left, other))
+}
+
+// Writes a step or a blocker, whose other mounts can be in any order.
+fn entry(first: Str, others: [Text]) -> Text { "{first} ({others.sorted().join(" ")})" }
+
+// The mounts that are busy, or are covered by one of `covering`.
+fn model_blockers(mounts: [Line], covering: [Line]) -> List<Text> {
+  mounts.filter(line => is_in_use(covering, line)).map(line => {
+    entry(line.name(), covering.filter(child => is_child(child, line)).map(child => child.name()))
+  })
+}
+
+type Answer = planned(List<Text>) | refused(List<Text>)
+
+fn model_wanted(lines: [Line], named: [Line]) -> List<Line> {
+  below = named.flat_map(top => after_steps(lines, top, (from, to) => is_child(to, from)))
+  lines.filter(line => named.has(line) or below.has(line))
+}
+
+fn model_plan(lines: [Line], named: [Line]) -> Answer {
+  wanted = model_wanted(lines, named)
+  var left = copy lines, steps = List<Text>()
+  loop {
+    candidates = left.filter(line => wanted.has(line) and could_go(left, line))
+    next = copy candidates.min_by(line => (line.namespace.name, -Int(line.id))) else break
+    copies = model_reach(left, next)
+    steps.push(entry(next.name(), copies.filter(line => line != next).map(line => line.name())))
+    left.retain(line => not copies.has(line))
+  }
+
+  if not left.any(line => wanted.has(line)) { return :planned(steps) }
+  reached = wanted.flat_map(line => model_reach(lines, line))
+  affected = lines.filter(line => reached.has(line))
+  causes = model_blockers(affected, lines.filter(line => not affected.has(line)))
+  if not causes.is_empty() { return :refused(causes.sorted()) }
+  :refused(model_blockers(affected.filter(line => left.has(line)), left).sorted())
+}
+
+// Tries every order of steps, and not just the one that a plan takes.
+fn has_an_order(lines: [Line], wanted: [Line]) -> Bool {
+  var states: List<List<Line>> = [copy lines], next = 0
+  while next < states.size {
+    left = copy states[next]
+    next += 1
+    if not left.any(line => wanted.has(line)) { return true }
+    for line in left.filter(line => wanted.has(line) and could_go(left, line)) {
+      copies = model_reach(left, line)
+      states.push_unique(left.filter(other => not copies.has(other)))
+    }
+  }
+
+  false
+}
+
+fn names_of(named: [Line]) -> List<(Text, u64)> {
+  named.map(line => (copy line.namespace.name, u64(line.id)))
+}
+
+fn real_plan(snapshots: Snapshots, named: [Line]) -> Answer {
+  plan = snapshots.plan(names_of(named)) catch Refusal(refusal) {
+    blockers = refusal.blockers.map(it => entry(name_of(it.mount), it.covered_by.map(name_of)))
+    return :refused(blockers.sorted())
+  }
+
+  :planned(plan.steps.map(step => entry(name_of(step.mount), step.other_copies.map(name_of))))
+}
+
+fn text_of_plan(snapshots: Snapshots, named: [Line]) -> Text {
+  "{snapshots.plan(names_of(named))}" catch Refusal(refusal) { "{refusal}" }
+}
+
+fn expect_same_plan(lines: [Line], named: [Line]) {
+  snapshots = build(lines)
+  answer = real_plan(snapshots, named)
+  expect answer == model_plan(lines, named)
+  expect text_of_plan(snapshots, named) == text_of_plan(snapshots, named.reversed() + named)
+  if answer is :refused(blockers) {
+    expect not blockers.is_empty() and not has_an_order(lines, model_wanted(lines, named))
+  }
+}
+
+// Asks about the lines at these positions, then about each line, and then about all of them.
+fn expect_same_plans(lines: [Line], positions: [SmallId]) {
+  expect_same_plan(lines, positions.filter_map(at => lines.get(at)))
+  for line in lines { expect_same_plan(lines, [line]) }
+  expect_same_plan(lines, lines)
+}
+
+test "plans and their refusals agree with the model" (lines: Lines, positions: List<SmallId>) {
+  expect_same_plans(keep_valid(lines), positions)
+}
+
+// A busy mount settles most plans at once, so these have none.
+test "plans of idle mounts agree with the model" (lines: Lines, positions: List<SmallId>) {
+  expect_same_plans(keep_valid(lines.map(line => Line { ..line, is_busy: false })), positions)
+}
+
+// Generated mounts are seldom stacked, or in a long chain of masters. Here a mount's parent and its
+// master are both earlier ones, but the two orders differ, so that mounts have to wait.
+test "plans of tangled trees agree with the model" {
+  var rng = random.new(u64(each(0..300)))
+  var lines = List<Line>(), ids = List.filled_by(8, id => SmallId(id))
+  rng.shuffle(edit ids)
+  for id in ids {
+    namespace = if rng.below(3) == 0 { Namespace.web } else { Namespace.host }
+    parent = if rng.below(2) == 0 { rng.choice(lines)?.id } else { none }
+    group = SmallGroup.of(rng.below(6))
+    master = SmallGroup.of(rng.below(Int(group else 5) + 1) - 1)
+    lines.push(Line { namespace, id, parent, group, master, is_busy: false })
+  }
+
+  expect_same_plans(lines, ids[..3])
 }
