@@ -1,24 +1,42 @@
-// Prints what one unmount would remove, or why it would be refused.
+// Prints what one unmount would remove, or a plan for whole trees, or why it would be refused.
 
 import grants
-import unmount { Refusal, Snapshots }
+import unmount { MountName, Refusal, Snapshots }
 
 fn main() -> u8 {
-  [folder, namespace, id_text] = Env.args() else return usage()
-  id = id_text.to_u64() else return usage()
-
-  snapshots = Snapshots.load(grants.readable("{folder}"))
-  copies = snapshots.reach(namespace, id) catch Refusal(refusal) {
+  args = Env.args()
+  match args {
+    [folder, namespace, id] => print_reach(folder, namespace, id)
+    ["--plan", folder, ..] => print_plan(folder, args[2..].map(arg => "{arg}"))
+    else => usage()
+  } catch Refusal(refusal) {
     Console.print("Refused:\n{refusal}")
-    return 3
+    3
   }
+}
 
+fn print_reach(folder: Setting, namespace: Str, id_text: Str) -> u8 {
+  id = id_text.to_u64() else return usage()
+  copies = Snapshots.load(grants.readable("{folder}")).reach(namespace, id)
   Console.print("Would remove:")
   for mount in copies { Console.print("{mount}") }
   0
 }
 
+fn print_plan(folder: Setting, pairs: [Text]) -> u8 {
+  var names = List<MountName>()
+  for pair in pairs.chunks(2) {
+    [namespace, id] = pair else return usage()
+    names.push((namespace, id.to_u64() else return usage()))
+  }
+
+  plan = Snapshots.load(grants.readable("{folder}")).plan(names)
+  for step in plan.steps { Console.print("{step}") }
+  0
+}
+
 fn usage() -> u8 {
   Log.line("usage: demo FOLDER NAMESPACE MOUNT_ID")
+  Log.line("       demo --plan FOLDER [NAMESPACE MOUNT_ID]...")
   2
 }

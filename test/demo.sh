@@ -35,6 +35,30 @@ mount 63 at /mnt/logs in namespace backup is covered by mount 64 at /mnt/logs/ol
 mount 42 at /var/log/app in namespace web is busy
 END
 
+run 0 --plan demo/snapshots backup 63 host 21
+diff - "$work/printed" <<'END'
+unmount mount 64 at /mnt/logs/old in namespace backup
+unmount mount 63 at /mnt/logs in namespace backup
+unmount mount 21 at /srv/data in namespace host
+  also mount 41 at /data in namespace web
+  also mount 61 at /mnt/source in namespace backup
+  also mount 62 at /mnt/mirror in namespace backup
+END
+
+run 3 --plan demo/snapshots host 22
+diff - "$work/printed" <<'END'
+Refused:
+mount 63 at /mnt/logs in namespace backup is covered by mount 64 at /mnt/logs/old
+mount 42 at /var/log/app in namespace web is busy
+END
+
+run 0 --plan demo/snapshots
+[ ! -s "$work/printed" ]
+run 1 --plan demo/snapshots host 20 web 99
+grep -q "there is no mount 99 in namespace web" "$work/printed"
+run 2 --plan demo/snapshots host 21 web
+run 2 --plan demo/snapshots host x
+
 # A capture that failed mustn't hide the busy copy in web.
 mkdir "$work/failed"
 cp demo/snapshots/host "$work/failed"
