@@ -135,3 +135,12 @@ test "a step's text has a line for each copy, however many there are and whateve
   also = ids.map(id => "\n  also mount {id} at \"/b\\x0a\" in namespace web").join("")
   expect "{snapshots.plan([("host", 1)])}" == "unmount mount 1 at /a in namespace host{also}"
 }
+
+// This list is too long for the demo's command line, so test/large_plans.sh can't try it.
+test "a list may name every mount in a stack of 100,000" {
+  set_time_limit(120s)
+  ids = List.filled_by(100_000, at => u64(at + 40))
+  lines = ids.map(id => "{id} {id - 1} /m - - idle").join("\n")
+  plan = snapshots_of(host, lines).plan(names_of(ids))
+  expect plan.steps.map(step => step.mount.id) == ids.reversed()
+}
