@@ -34,7 +34,8 @@ None.
   overlapping trees make no difference to a plan or a refusal.
 - A step unmounts a wanted mount that's still there, and removes its reach among the mounts that are
   left. It's only taken if that reach wouldn't be refused. Of the mounts that could go next, it's the
-  highest id in the namespace whose name is first in byte order.
+  highest id in the namespace whose name is first in byte order. For a file name that isn't UTF-8,
+  that goes by the name's own bytes.
 - If my list has an unknown mount, the error names the first one, and comes before any refusal.
 - A refused plan gives no steps. It names each affected mount that's busy or has a child that isn't
   affected, with just those children. If there's none, it names each affected mount that's still

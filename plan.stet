@@ -70,8 +70,9 @@ fn Snapshots.step_of(self, copies: [Id<Mount>]) -> Step {
   Step { mount: @mounts.at(copies[0]), other_copies: copies[1..].map(id => @mounts.at(id)) }
 }
 
-// A wanted mount that could go, with what decides its place in the queue.
-data Turn { namespace: Text, id: u64, mount: Id<Mount> }
+// A wanted mount that could go, with what decides its place in the queue. A namespace is given
+// by its file name's own bytes, since the text of one that isn't UTF-8 would sort differently.
+data Turn { namespace: List<u8>, id: u64, mount: Id<Mount> }
 
 fn goes_before(a: Turn, b: Turn) -> Bool {
   if a.namespace == b.namespace { a.id > b.id } else { a.namespace < b.namespace }
@@ -85,7 +86,7 @@ fn Snapshots.enqueue(self, edit queue: Heap<Turn>, wanted: Set<Id<Mount>>, ready
 
 fn Snapshots.turn_of(self, id: Id<Mount>) -> Turn {
   mount = @mounts.at(id)
-  Turn { namespace: mount.namespace, id: mount.id, mount: id }
+  Turn { namespace: system.raw_name_bytes(mount.namespace), id: mount.id, mount: id }
 }
 
 // Says why the steps ran out, once they had removed the mounts in `gone`.

@@ -1,5 +1,6 @@
 // Plans, as a caller sees them.
 
+import system
 import ../snapshot { Mount, parse_snapshot }
 import ../unmount { MountName, Refusal, Snapshots, UnknownMount }
 
@@ -143,4 +144,12 @@ test "a list may name every mount in a stack of 100,000" {
   lines = ids.map(id => "{id} {id - 1} /m - - idle").join("\n")
   plan = snapshots_of(host, lines).plan(names_of(ids))
   expect plan.steps.map(step => step.mount.id) == ids.reversed()
+}
+
+test "a file name that isn't UTF-8 is ordered by its own bytes" {
+  stray = system.decode_file_name([0x80])
+  line = "1 - /m - - idle"
+  snapshots = Snapshots.of(parse_snapshot("é", line) + parse_snapshot(stray, line))
+  expect snapshots.plan([("é", 1), (stray, 1)]).steps.map(step => step.mount.namespace)
+    == [stray, "é"]
 }
