@@ -125,7 +125,7 @@ fn Snapshots.copies_of(self, start: Id<Mount>, edit seen: Set<Id<Mount>>) -> Lis
   }
 
   claim every id: Id<Mount> { seen.has(id) == ((old seen).has(id) or result.has(id)) }
-  claim result.all_distinct(id => id) and @is_closed(seen)
+  claim result.all_distinct(id => id) and @is_closed(seen) and seen.size > old seen.size
 
   var found: List<Id<Mount>> = [start]
   var visited = Set<Id<Group>>()
@@ -135,7 +135,7 @@ fn Snapshots.copies_of(self, start: Id<Mount>, edit seen: Set<Id<Mount>>) -> Lis
     decreases @mounts.by_id.size() - next
     invariant next <= found.size and found.first() == start
     invariant every id: Id<Mount> { seen.has(id) == ((old seen).has(id) or found.has(id)) }
-    invariant found.all_distinct(id => id)
+    invariant found.all_distinct(id => id) and seen.size > old seen.size
 
     invariant every id in found {
       @mounts.has(id) and @leads_to(@mounts.at(start), @mounts.at(id)) and not (old seen).has(id)
@@ -189,7 +189,7 @@ fn add_unseen(edit found: List<Id<Mount>>, edit seen: Set<Id<Mount>>, ids: [Id<M
   }
 
   claim every id: Id<Mount> { seen.has(id) == ((old seen).has(id) or ids.has(id)) }
-  claim found.all_distinct(id => id)
+  claim found.all_distinct(id => id) and seen.size >= old seen.size
 
   for id in ids {
     if seen.add(id) { found.push(id) }

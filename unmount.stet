@@ -3,7 +3,7 @@
 
 pub module
 
-part folder, reach, refusal, plan, waits, lemmas
+part folder, reach, refusal, lemmas, plan, plan_rules, waits, plan_lemmas
 
 import grants
 import idmap { Groups, Id, IdMap, NamedIdMap }

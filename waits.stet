@@ -62,6 +62,25 @@ spec fn Snapshots.is_settled(self, waits: Waits, unnoticed: [Id<Mount>]) -> Bool
   }
 }
 
+// Ends the waits for mounts that a step has removed, and returns the mounts that become ready.
+fn Snapshots.note_removal(self, edit waits: Waits, removed: [Id<Mount>]) -> List<Id<Mount>> {
+  proved require @is_settled(waits, []) and waits.children.joins(@mounts.by_id, @mounts.by_id)
+  claim @is_settled(waits, [])
+  claim every id: Id<Mount> {
+    waits.children.owner_of(id)
+      == if removed.has(id) { none } else { (old waits.children).owner_of(id) }
+  }
+
+  claim every id: Id<Mount> {
+    waits.ready.has(id) == ((old waits.ready).has(id) or result.has(id))
+  }
+
+  claim every id in result { @mounts.has(id) }
+
+  parents = uncover(edit waits.children, removed)
+  @release(edit waits, parents)
+}
+
 // Takes these mounts off their parents, and returns those parents.
 fn uncover(edit children: Groups<Mount, Mount>, removed: [Id<Mount>]) -> List<Id<Mount>> {
   claim every id: Id<Mount> {

@@ -1,0 +1,78 @@
+// The rules of a plan, in terms of what the snapshots' lines say. Only claims use these.
+
+part of unmount
+
+spec fn Snapshots.is_first_unknown(self, names: [MountName], error: UnknownMount) -> Bool {
+  any at, name in names {
+    name == (error.namespace, error.id)
+      and @get(name.0, name.1) is none
+      and every earlier in names[..at] { @get(earlier.0, earlier.1) is not none }
+  }
+}
+
+// True if the mount is one of those named, or is under one at any depth.
+spec fn Snapshots.is_wanted(self, names: [MountName], mount: Mount) -> Bool {
+  any depth: Steps { @is_wanted_within(names, mount, depth.count) }
+}
+
+spec fn Snapshots.is_wanted_within(self, names: [MountName], mount: Mount, depth: Int) -> Bool {
+  if @holds(mount) and names.has((mount.namespace, mount.id)) { return true }
+  depth > 0 and any parent: Mount {
+    @is_wanted_within(names, parent, depth - 1) and @covers(mount, parent)
+  }
+}
+
+spec fn Snapshots.is_affected(self, names: [MountName], mount: Mount) -> Bool {
+  any from: Mount { @is_wanted(names, from) and @leads_to(from, mount) }
+}
+
+spec fn Step.removes(self, mount: Mount) -> Bool { @mount == mount or @other_copies.has(mount) }
+
+spec fn is_removed(steps: [Step], mount: Mount) -> Bool {
+  any step in steps { step.removes(mount) }
+}
+
+// True if the mount is neither busy nor still covered, after the earlier steps.
+spec fn Snapshots.is_clear(self, earlier: [Step], mount: Mount) -> Bool {
+  not mount.is_busy and every child: Mount {
+    if @covers(child, mount) { is_removed(earlier, child) }
+  }
+}
+
+// True if the earlier steps left the mount, and its reach among what they left wouldn't be refused.
+spec fn Snapshots.could_go(self, earlier: [Step], mount: Mount) -> Bool {
+  not is_removed(earlier, mount) and every other: Mount {
+    if @leads_to(mount, other) and not is_removed(earlier, other) { @is_clear(earlier, other) }
+  }
+}
+
+// True if the step can be taken next, and lists each copy that it would remove, once.
+spec fn Snapshots.is_step(self, earlier: [Step], step: Step) -> Bool {
+  @could_go(earlier, step.mount)
+    and (every mount: Mount {
+      step.removes(mount) == (@leads_to(step.mount, mount) and not is_removed(earlier, mount))
+    })
+    and not step.other_copies.has(step.mount)
+    and step.other_copies.all_distinct(mount => mount)
+}
+
+spec fn Snapshots.are_steps(self, steps: [Step]) -> Bool {
+  last = steps.last() else return true
+  @are_steps(steps[..steps.size - 1]) and @is_step(steps[..steps.size - 1], last)
+}
+
+// True if the steps can be taken in this order, and each unmounts a wanted mount.
+spec fn Snapshots.can_follow(self, names: [MountName], steps: [Step]) -> Bool {
+  @are_steps(steps) and every step in steps { @is_wanted(names, step.mount) }
+}
+
+spec fn Snapshots.leaves_wanted(self, names: [MountName], steps: [Step]) -> Bool {
+  any mount: Mount { @is_wanted(names, mount) and not is_removed(steps, mount) }
+}
+
+// True if no further step could be taken after these.
+spec fn Snapshots.runs_out(self, names: [MountName], steps: [Step]) -> Bool {
+  every mount: Mount {
+    if @is_wanted(names, mount) { not @could_go(steps, mount) }
+  }
+}
