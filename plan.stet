@@ -48,6 +48,20 @@ pub fn Snapshots.plan(self, names: [MountName]) -> Plan fails UnknownMount | Ref
     }
   }
 
+  // A refusal names at least one mount, and none twice. It names the causes if there are any, and
+  // otherwise the affected mounts that are still covered once the steps have run out.
+  claim if fails Refusal(refusal) {
+    refusal.blockers.size >= 1 and refusal.blockers.all_distinct(blocker => blocker.mount)
+  }
+
+  claim if fails Refusal(refusal) {
+    if @has_cause(names) {
+      @names_causes(names, refusal)
+    } else {
+      any steps: List<Step> { @names_still_covered(names, steps, refusal) }
+    }
+  }
+
   wanted = @wanted_by(names)
   var gone = Set<Id<Mount>>()
   steps = @take_steps(wanted, edit gone)
@@ -65,7 +79,7 @@ pub fn Snapshots.plan(self, names: [MountName]) -> Plan fails UnknownMount | Ref
       no_order_gets_further(self, names, steps, gone, others)
     }
 
-    fail @refuse_plan(wanted, gone)
+    fail @refuse_plan(wanted, gone, proof_only(names), proof_only(steps))
   }
 
   prove every from: Mount {
@@ -285,30 +299,107 @@ fn Snapshots.turn_of(self, id: Id<Mount>) -> Turn {
   Turn { namespace: system.raw_name_bytes(mount.namespace), id: mount.id, mount: id }
 }
 
-// Says why the steps ran out, once they had removed the mounts in `gone`.
-fn Snapshots.refuse_plan(self, wanted: Set<Id<Mount>>, gone: Set<Id<Mount>>) -> Refusal {
-  proved require every id in wanted { @mounts.has(id) }
+// Says why the steps ran out, once they had removed the mounts in `gone`. Only proofs need to know
+// the names and the steps.
+fn Snapshots.refuse_plan(
+  self,
+  wanted: Set<Id<Mount>>,
+  gone: Set<Id<Mount>>,
+  names: ProofOnly<[MountName]>,
+  steps: ProofOnly<[Step]>,
+) -> Refusal {
+  proved require @are_wanted(names, wanted) and @are_removed(steps, gone)
+  proved require @can_follow(names, steps)
+    and @runs_out(names, steps)
+    and @leaves_wanted(names, steps)
+  claim result.blockers.size >= 1 and result.blockers.all_distinct(blocker => blocker.mount)
+  claim if @has_cause(names) {
+    @names_causes(names, result)
+  } else {
+    @names_still_covered(names, steps, result)
+  }
 
   affected = @affected_by(wanted)
-
-  // This is the order of the snapshots, so it doesn't depend on the order of the caller's list.
-  ids = @mounts.by_id.ids().filter(id => affected.has(id))
+  prove every mount: Mount { @is_in(affected, mount) == @is_affected(names, mount) }
 
   // The causes are what would be in the way even if every affected mount could be removed.
-  causes = ids.filter_map(id => @blocker_at(id, affected))
-  if not causes.is_empty() { return Refusal { blockers: causes } }
-  Refusal { blockers: ids.filter_map(id => @blocker_at(id, gone)) }
+  causes = @blockers_among(affected, affected)
+  prove @names_causes(names, causes)
+  if not causes.blockers.is_empty() { return causes }
+  prove not @has_cause(names)
+  prove any mount: Mount { @is_affected(names, mount) and not @is_clear(steps, mount) }
+  @blockers_among(affected, gone)
+}
+
+// These are in the order of the snapshots, which doesn't depend on the order of the caller's list.
+fn Snapshots.blockers_among(self, suspects: Set<Id<Mount>>, gone: Set<Id<Mount>>) -> Refusal {
+  claim @blames(result, mount => @is_in(suspects, mount), child => @is_in(gone, child))
+  claim result.blockers.all_distinct(blocker => blocker.mount)
+
+  var blockers = List<Blocker>()
+  ids = @mounts.by_id.ids()
+  for at, id in ids {
+    invariant blockers.all_distinct(blocker => blocker.mount)
+    invariant every blocker in blockers {
+      @is_in(suspects, blocker.mount)
+        and @describes(blocker, child => @is_in(gone, child))
+        and any done in ids[..at] { @mounts.at(done) == blocker.mount }
+    }
+
+    invariant every done in ids[..at] {
+      if suspects.has(done) and @is_blocked(@mounts.at(done), child => @is_in(gone, child)) {
+        any blocker in blockers { blocker.mount == @mounts.at(done) }
+      }
+    }
+
+    if suspects.has(id) and @blocker_at(id, gone) is some(blocker) { blockers.push(blocker) }
+  }
+
+  Refusal { blockers }
 }
 
 // Returns the wanted mounts, and every copy that a propagation chain leads to from one.
 fn Snapshots.affected_by(self, wanted: Set<Id<Mount>>) -> Set<Id<Mount>> {
   proved require every id in wanted { @mounts.has(id) }
+  claim every mount: Mount {
+    if @is_in(result, mount) {
+      any from: Mount { @is_in(wanted, from) and @leads_to(from, mount) }
+    }
+  }
+
+  claim every from: Mount {
+    if @is_in(wanted, from) {
+      every mount: Mount {
+        if @leads_to(from, mount) { @is_in(result, mount) }
+      }
+    }
+  }
 
   var affected = Set<Id<Mount>>()
   for id in wanted {
     invariant @is_closed(affected)
+    invariant every done: Id<Mount> {
+      if wanted.has(done) and not _rest.has(done) { affected.has(done) }
+    }
 
+    invariant every mount: Mount {
+      if @is_in(affected, mount) {
+        any from: Mount { @is_in(wanted, from) and @leads_to(from, mount) }
+      }
+    }
+
+    prove @is_in(wanted, @mounts.at(id))
     if not affected.has(id) { _ = @copies_of(id, edit affected) }
+  }
+
+  prove every from: Mount {
+    if @is_in(wanted, from) {
+      every mount: Mount {
+        if @leads_to(from, mount) { @is_in(affected, mount) }
+      }
+    }
+  } by {
+    reach_stays_inside(self, affected, from)
   }
 
   affected

@@ -38,20 +38,28 @@ spec fn Snapshots.explains(self, blocker: Blocker) -> Bool {
     }
 }
 
+// True if the mount is busy, or has a child that isn't gone.
+spec fn Snapshots.is_blocked(self, mount: Mount, is_gone: fn(Mount) -> Bool) -> Bool {
+  mount.is_busy or any child: Mount { @covers(child, mount) and not is_gone(child) }
+}
+
+// True if the blocker's mount is blocked, and it lists just the children that aren't gone, once
+// each.
+spec fn Snapshots.describes(self, blocker: Blocker, is_gone: fn(Mount) -> Bool) -> Bool {
+  @is_blocked(blocker.mount, is_gone)
+    and blocker.covered_by.all_distinct(child => child)
+    and every child: Mount {
+      blocker.covered_by.has(child) == (@covers(child, blocker.mount) and not is_gone(child))
+    }
+}
+
 // Says why a mount can't be removed, supposing that the mounts in `gone` have been.
 fn Snapshots.blocker_at(self, id: Id<Mount>, gone: Set<Id<Mount>>) -> Blocker? {
   require @mounts.has(id)
   claim if result is some(blocker) {
-    blocker.mount == @mounts.at(id)
-      and (blocker.mount.is_busy or blocker.covered_by.size >= 1)
-      and blocker.covered_by.all_distinct(child => child)
-      and every child: Mount {
-        blocker.covered_by.has(child) == (@covers(child, blocker.mount) and not @is_in(gone, child))
-      }
+    blocker.mount == @mounts.at(id) and @describes(blocker, child => @is_in(gone, child))
   } else {
-    not @mounts.at(id).is_busy and every child: Mount {
-      if @covers(child, @mounts.at(id)) { @is_in(gone, child) }
-    }
+    not @is_blocked(@mounts.at(id), child => @is_in(gone, child))
   }
 
   mount = @mounts.at(id)
@@ -66,5 +74,10 @@ fn Snapshots.blocker_at(self, id: Id<Mount>, gone: Set<Id<Mount>>) -> Blocker? {
 
   left = children.filter(child => not gone.has(child))
   if not mount.is_busy and left.is_empty() { return none }
+  prove every child in left {
+    @covers(@mounts.at(child), mount) and not @is_in(gone, @mounts.at(child))
+  }
+
+  prove mount.is_busy or left.has(left[0])
   Blocker { mount, covered_by: left.map(child => @mounts.at(child)) }
 }
