@@ -34,6 +34,11 @@ pub fn Snapshots.plan(self, names: [MountName]) -> Plan fails UnknownMount | Ref
   // of those is busy or still covered.
   claim if succeeds { @can_follow(names, result.steps) }
 
+  // Of the wanted mounts that could go, it takes the highest id in the first namespace.
+  claim if succeeds {
+    @are_in_order(result.steps, mount => @is_wanted(names, mount))
+  }
+
   // Every affected mount is removed once, and no other mount is.
   claim if succeeds {
     every mount: Mount {
@@ -175,6 +180,7 @@ fn Snapshots.take_steps(self, wanted: Set<Id<Mount>>, edit gone: Set<Id<Mount>>)
   claim terminates
   claim @are_steps(result) and @are_removed(result, gone)
   claim every step in result { @is_in(wanted, step.mount) }
+  claim @are_in_order(result, mount => @is_in(wanted, mount))
   claim every mount: Mount {
     if @is_in(wanted, mount) { not @could_go(result, mount) }
   }
@@ -186,6 +192,7 @@ fn Snapshots.take_steps(self, wanted: Set<Id<Mount>>, edit gone: Set<Id<Mount>>)
     decreases (@mounts.by_id.size() - gone.size, queue.size)
     invariant @are_steps(steps) and @are_removed(steps, gone) and @are_waits_after(gone, waits)
     invariant every id in gone { @mounts.has(id) }
+    invariant @is_queue(queue.items()) and @are_in_order(steps, mount => @is_in(wanted, mount))
     invariant every step in steps { @is_in(wanted, step.mount) }
     invariant every it in queue.items() {
       @mounts.has(it.mount) and wanted.has(it.mount) and waits.ready.has(it.mount)
@@ -203,9 +210,21 @@ fn Snapshots.take_steps(self, wanted: Set<Id<Mount>>, edit gone: Set<Id<Mount>>)
     )
     if gone.has(turn.mount) { continue }
     proof ready_could_go(self, steps, gone, waits, turn.mount)
+    prove @is_turn(turn)
+    prove every it in queue.items() { not goes_before(it, turn) }
+    prove every id: Id<Mount> {
+      if @mounts.get(id) is some(mount) and wanted.has(id) and @could_go(steps, mount) {
+        not has_priority(mount, @mounts.at(turn.mount))
+      }
+    } by {
+      ready_could_go(self, steps, gone, waits, id)
+    }
+
+    spec earlier = steps
     proof ready_is_closed(self, waits)
     proof reach_stays_inside(self, waits.ready, @mounts.at(turn.mount))
     copies = @add_step(edit steps, edit gone, turn.mount)
+    proof one_more_in_order(self, wanted, earlier, steps[steps.size - 1])
     @enqueue(edit queue, wanted, @note_removal(edit waits, copies))
   }
 
@@ -265,12 +284,23 @@ fn goes_before(a: Turn, b: Turn) -> Bool {
   if a.namespace == b.namespace { a.id > b.id } else { a.namespace < b.namespace }
 }
 
+spec fn Snapshots.is_turn(self, turn: Turn) -> Bool {
+  @mounts.get(turn.mount) is some(mount)
+    and turn.namespace == system.raw_name_bytes(mount.namespace)
+    and turn.id == mount.id
+}
+
+spec fn Snapshots.is_queue(self, turns: [Turn]) -> Bool {
+  is_heap(turns, goes_before) and every turn in turns { @is_turn(turn) }
+}
+
 spec fn is_queued(turns: [Turn], id: Id<Mount>) -> Bool {
   any turn in turns { turn.mount == id }
 }
 
 fn Snapshots.enqueue(self, edit queue: Heap<Turn>, wanted: Set<Id<Mount>>, ready: [Id<Mount>]) {
-  proved require every id in ready { @mounts.has(id) }
+  proved require @is_queue(queue.items()) and every id in ready { @mounts.has(id) }
+  claim @is_queue(queue.items())
   claim every turn in queue.items() {
     (old queue).items().has(turn) or (ready.has(turn.mount) and wanted.has(turn.mount))
   }
@@ -281,6 +311,7 @@ fn Snapshots.enqueue(self, edit queue: Heap<Turn>, wanted: Set<Id<Mount>>, ready
   }
 
   for at, id in ready {
+    invariant @is_queue(queue.items())
     invariant every turn in queue.items() {
       (old queue).items().has(turn) or (ready.has(turn.mount) and wanted.has(turn.mount))
     }

@@ -251,3 +251,21 @@ proof fn one_more_removal(snapshots: Snapshots, earlier: [Step], step: Step) {
 
   prove (earlier + [step])[..earlier.size] == earlier
 }
+
+proof fn one_more_in_order(
+  snapshots: Snapshots,
+  wanted: Set<Id<Mount>>,
+  earlier: [Step],
+  step: Step,
+) {
+  require snapshots.are_in_order(earlier, mount => snapshots.is_in(wanted, mount))
+  require every mount: Mount {
+    if snapshots.is_in(wanted, mount) and snapshots.could_go(earlier, mount) {
+      not has_priority(mount, step.mount)
+    }
+  }
+
+  claim snapshots.are_in_order(earlier + [step], mount => snapshots.is_in(wanted, mount))
+
+  prove every at in 0..=earlier.size { (earlier + [step])[..at] == earlier[..at] }
+}

@@ -66,6 +66,21 @@ spec fn Snapshots.can_follow(self, names: [MountName], steps: [Step]) -> Bool {
   @are_steps(steps) and every step in steps { @is_wanted(names, step.mount) }
 }
 
+// True if `a` is in a namespace whose name is earlier in byte order, or has a higher id in the
+// same.
+spec fn has_priority(a: Mount, b: Mount) -> Bool {
+  (system.raw_name_bytes(a.namespace), b.id) < (system.raw_name_bytes(b.namespace), a.id)
+}
+
+// True if no step passes over a wanted mount that could go and has priority.
+spec fn Snapshots.are_in_order(self, steps: [Step], is_wanted: fn(Mount) -> Bool) -> Bool {
+  every at, step in steps {
+    every mount: Mount {
+      if is_wanted(mount) and @could_go(steps[..at], mount) { not has_priority(mount, step.mount) }
+    }
+  }
+}
+
 spec fn Snapshots.leaves_wanted(self, names: [MountName], steps: [Step]) -> Bool {
   any mount: Mount { @is_wanted(names, mount) and not is_removed(steps, mount) }
 }
