@@ -70,7 +70,6 @@ pub fn Snapshots.plan(self, names: [MountName]) -> Plan fails UnknownMount | Ref
   wanted = @wanted_by(names)
   var gone = Set<Id<Mount>>()
   steps = @take_steps(wanted, edit gone)
-  prove @can_follow(names, steps) and @runs_out(names, steps)
   if not gone.has_all(wanted) {
     prove @leaves_wanted(names, steps) by {
       prove every id in wanted {
@@ -261,8 +260,6 @@ fn Snapshots.add_step(
 
   copies = @copies_of(id, edit gone)
   step = @step_of(copies)
-  proof one_more_removal(self, steps, step)
-  proof removed_by_last(steps, step)
   steps.push(step)
   copies
 }
@@ -357,8 +354,6 @@ fn Snapshots.refuse_plan(
   causes = @blockers_among(affected, affected)
   prove @names_causes(names, causes)
   if not causes.blockers.is_empty() { return causes }
-  prove not @has_cause(names)
-  prove any mount: Mount { @is_affected(names, mount) and not @is_clear(steps, mount) }
   @blockers_among(affected, gone)
 }
 

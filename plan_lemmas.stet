@@ -142,22 +142,6 @@ proof fn free_is_clear(
   }
 
   claim snapshots.is_free(waits.children, id) == snapshots.is_clear(steps, snapshots.mounts.at(id))
-
-  prove every child: Mount {
-    if snapshots.covers(child, snapshots.mounts.at(id)) {
-      snapshots.mounts.find((child.namespace, child.id)) is some(child_id)
-        and snapshots.children.owner_of(child_id) == id
-        and gone.has(child_id) == is_removed(steps, child)
-    }
-  }
-
-  prove every child: Id<Mount> {
-    if snapshots.children.owner_of(child) == id {
-      snapshots.mounts.get(child) is some(mount)
-        and snapshots.covers(mount, snapshots.mounts.at(id))
-        and gone.has(child) == is_removed(steps, mount)
-    }
-  }
 }
 
 // The mounts that are ready and not yet gone are just the ones that could go next.
@@ -185,10 +169,7 @@ proof fn ready_could_go(
   }
 
   if waits.ready.has(id) { reach_stays_inside(snapshots, waits.ready, from) }
-  if snapshots.could_go(steps, from) {
-    is_chain(snapshots, from, from, Steps { count: 0 })
-    free_reach_is_ready(snapshots, waits, from, id)
-  }
+  if snapshots.could_go(steps, from) { free_reach_is_ready(snapshots, waits, from, id) }
 }
 
 // No order of steps removes more than one that has run out, since a step never blocks another.
@@ -208,17 +189,7 @@ proof fn no_order_gets_further(
   if steps.last() is some(last) {
     earlier = steps[..steps.size - 1]
     no_order_gets_further(snapshots, names, taken, gone, earlier)
-    prove snapshots.could_go(earlier, last.mount) and not snapshots.could_go(taken, last.mount)
-    prove is_removed(taken, last.mount)
     reach_stays_inside(snapshots, gone, last.mount)
-    removed_by_last(earlier, last)
-    prove earlier + [last] == steps
-  }
-}
-
-proof fn removed_by_last(earlier: [Step], last: Step) {
-  claim every mount: Mount {
-    is_removed(earlier + [last], mount) == (is_removed(earlier, mount) or last.removes(mount))
   }
 }
 
@@ -230,8 +201,6 @@ proof fn removed_once(snapshots: Snapshots, names: [MountName], steps: [Step], m
   if steps.last() is some(last) {
     earlier = steps[..steps.size - 1]
     removed_once(snapshots, names, earlier, mount)
-    removed_by_last(earlier, last)
-    prove earlier + [last] == steps
   }
 }
 
@@ -243,13 +212,6 @@ spec fn Snapshots.removes_just(self, step: Step, ids: [Id<Mount>]) -> Bool {
   })
     and not step.other_copies.has(step.mount)
     and step.other_copies.all_distinct(mount => mount)
-}
-
-proof fn one_more_removal(snapshots: Snapshots, earlier: [Step], step: Step) {
-  require snapshots.are_steps(earlier) and snapshots.is_step(earlier, step)
-  claim snapshots.are_steps(earlier + [step])
-
-  prove (earlier + [step])[..earlier.size] == earlier
 }
 
 proof fn one_more_in_order(
@@ -266,6 +228,4 @@ proof fn one_more_in_order(
   }
 
   claim snapshots.are_in_order(earlier + [step], mount => snapshots.is_in(wanted, mount))
-
-  prove every at in 0..=earlier.size { (earlier + [step])[..at] == earlier[..at] }
 }

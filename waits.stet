@@ -96,20 +96,7 @@ fn uncover(edit children: Groups<Mount, Mount>, removed: [Id<Mount>]) -> List<Id
   }
 
   var parents = List<Id<Mount>>()
-  for at, id in removed {
-    invariant every other: Id<Mount> {
-      children.owner_of(other)
-        == if removed[..at].has(other) { none } else { (old children).owner_of(other) }
-    }
-
-    invariant every done in removed[..at] {
-      if (old children).owner_of(done) is some(parent) { parents.has(parent) }
-    }
-
-    invariant every parent in parents {
-      any done in removed { (old children).owner_of(done) == parent }
-    }
-
+  for id in removed {
     if children.remove_member(id) is some(parent) { parents.push(parent) }
   }
 
