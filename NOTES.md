@@ -14,8 +14,8 @@ None.
    in the folder is changed.
 7. Valid snapshots are accepted, and every error is true of the snapshot or the line that it names.
 8. I never get an answer from a folder in which a snapshot has no mounts.
-9. If I follow a plan in order, no step removes a copy that's busy or still covered, and each removes
-   just what it says.
+9. If I follow a plan in order, no step removes a copy that's busy or still covered, and each
+   removes just what it says.
 10. A plan removes every affected mount once, and no other mount.
 11. I'm refused a plan only if no order of steps would work, and the refusal names at least one busy
     or covered mount.
@@ -33,9 +33,9 @@ None.
   mounts are those, and every copy that a chain leads to from one. The order of my list, repeats and
   overlapping trees make no difference to a plan or a refusal.
 - A step unmounts a wanted mount that's still there, and removes its reach among the mounts that are
-  left. It's only taken if that reach wouldn't be refused. Of the mounts that could go next, it's the
-  highest id in the namespace whose name is first in byte order. For a file name that isn't UTF-8,
-  that goes by the name's own bytes.
+  left. It's only taken if that reach wouldn't be refused. Of the mounts that could go next, it's
+  the highest id in the namespace whose name is first in byte order. For a file name that isn't
+  UTF-8, that goes by the name's own bytes.
 - If my list has an unknown mount, the error names the first one, and comes before any refusal.
 - A refused plan gives no steps. It names each affected mount that's busy or has a child that isn't
   affected, with just those children. If there's none, it names each affected mount that's still

@@ -1,7 +1,8 @@
 # unmount
 A package that works out, from snapshots of mount trees, every copy that one unmount would remove:
 the mount itself, its peers, the slaves of its group, and their peers and slaves in turn. It
-refuses, and says why, if any copy is busy or has child mounts. It never unmounts anything.
+refuses, and says why, if any copy is busy or has child mounts. It also plans the unmount of whole
+trees, a step at a time. It never unmounts anything.
 
 It follows the mount's own peer group, where Linux follows the parent's. NOTES.md says when the two
 can differ.
@@ -31,6 +32,7 @@ fn main() {
 | `Snapshots.load(folder)` | The snapshots in a folder | `io.Error`, `BadLine`, `NoMounts` |
 | `Snapshots.of(mounts)` | The same, from mounts that you already have | `BadLine` |
 | `snapshots.reach(namespace, id)` | The copies, starting with that mount | `Refusal`, `UnknownMount` |
+| `snapshots.plan(names)` | The steps that unmount those mounts' trees | `Refusal`, `UnknownMount` |
 | `snapshots.get(namespace, id)` | One mount, or none | |
 | `parse_snapshot(namespace, contents)` | One file's mounts | `BadLine`, `NoMounts` |
 | `parse_line(namespace, line_number, line)` | One mount | `BadLine` |
@@ -43,6 +45,31 @@ To try the demo:
     stet build demo/main.stet -o tmp/demo
     tmp/demo demo/snapshots host 21    # four copies, in three namespaces
     tmp/demo demo/snapshots host 22    # refused: one copy is covered, and one is busy
+
+## Plans
+Give `plan` a list of mounts, each as a namespace and an id. Those mounts and all that are under
+them are *wanted*. They and every copy that a propagation chain leads to from one are *affected*.
+
+```stet
+plan = snapshots.plan([("backup", 63), ("host", 21)])
+Console.print("{plan}")
+```
+
+A `Plan` has `steps`, and each `Step` has a wanted `mount` to unmount and the `other_copies` that go
+with it. The demo prints the same plan:
+
+    $ tmp/demo --plan demo/snapshots backup 63 host 21
+    unmount mount 64 at /mnt/logs/old in namespace backup
+    unmount mount 63 at /mnt/logs in namespace backup
+    unmount mount 21 at /srv/data in namespace host
+      also mount 41 at /data in namespace web
+      also mount 61 at /mnt/source in namespace backup
+      also mount 62 at /mnt/mirror in namespace backup
+
+If no order of steps would remove all the wanted mounts, you get a `Refusal` and no steps. It names
+each affected mount that's busy or has a child that isn't affected, and lists just those children.
+If there's none, the affected mounts are in each other's way, and it names those that are still
+covered after every possible step.
 
 ## Snapshots
 Each file in the folder is one namespace, and gives it its name. A line has six fields, separated by
@@ -65,11 +92,13 @@ mustn't begin with a byte order mark.
 copy.** The load can't tell, and you may get a reach where a refusal was due. So check that every
 capture finished.
 
-Loading two million mounts takes about 2 seconds and 1.3 GB. A question then takes time in
-proportion to the copies and children that it finds.
+Loading two million mounts takes about 2 seconds and 1.3 GB. A reach then takes time in
+proportion to the copies and children that it finds. A plan looks at every mount, however few you
+name. With two million loaded, a small one takes about 0.3 seconds, and one that removes them all
+takes about 2.
 
 ## What's proved
-Of a question:
+Of a reach:
 - A reach starts with the mount that was asked about. It has every mount that a propagation chain
   leads to, once each, and no other.
 - A slave never reaches a member of its master's group. Nor does it reach that group's masters, or
@@ -78,6 +107,18 @@ Of a question:
 - A refusal names at least one copy. It names all the busy or covered ones, once each, and no other
   mount. It lists every child of each once, and nothing else.
 - A question about a mount in the snapshots always ends in a reach or a refusal, without a panic.
+
+Of a plan, whose rules plan_rules.stet states:
+- Each step unmounts a wanted mount that earlier steps left. It lists just the copies in that
+  mount's reach that they left, and none of those is busy or has a child that they left.
+- Of the wanted mounts that could go next, a step takes the highest id in the namespace that's first
+  in byte order.
+- A plan removes every affected mount once, and no other mount.
+- It's refused only if every order of steps would leave a wanted mount.
+- A refusal names at least one busy or covered mount. It names just the mounts and the children that
+  "Plans" above says, once each.
+- It fails for an unknown mount just when the list has one, and names the first.
+- It always ends, without a panic.
 
 Of reading the snapshots:
 - `parse_line` gives a mount whose six fields are the ones that are written, and which isn't its own
@@ -103,6 +144,7 @@ doesn't panic. They can't tell that a namespace has no file, or that a file was 
 one of its mounts, or changed during the load. They don't cover time or running out of memory.
 
 These are only tested: that real folders load, with odd names, pipes, links and very large files;
-that a failing disk never gives a smaller reach; the order of the copies after the first; the
-wording of messages; and the demo. The tests also compare reaches, refusals, and errors about ids
-and loops with a slow model.
+that a failing disk never gives a smaller reach; the order of the copies after the first; that
+a plan or its refusal reads the same whatever the order of the list; that a plan for 100,000 mounts
+is quick; the wording of messages and plans; and the demo. The tests also compare reaches, plans,
+refusals, and errors about ids and loops with a slow model.
