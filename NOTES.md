@@ -11,7 +11,8 @@ None.
    one such copy, and blames no other mount.
 5. A line gives a mount that isn't its own parent, or else an error that names the line.
 6. No snapshot is left out silently, nor is any line that's neither blank nor a comment, and nothing
-   in the folder is changed.
+   in the folder is changed. Every entry is a snapshot, unless its name begins with `.` or ends with
+   `~`.
 7. Valid snapshots are accepted, and every error is true of the snapshot or the line that it names.
 8. I never get an answer from a folder in which a snapshot has no mounts.
 9. If I follow a plan in order, no step removes a copy that's busy or still covered, and each
@@ -19,6 +20,8 @@ None.
 10. A plan removes every affected mount once, and no other mount.
 11. I'm refused a plan only if no order of steps would work, and the refusal names at least one busy
     or covered mount.
+12. An entry whose name begins with `.` or ends with `~`, such as an editor's backup or swap file,
+    never changes an answer or fails a load.
 
 ## Other rules
 - An unmount follows the mount's own group. Linux follows the group of the mount's *parent*, and
@@ -45,11 +48,14 @@ None.
   nothing, and a chain stops at a group whose members are all in namespaces that have no file.
 - A snapshot needs no closing line, and nothing checks that the files were taken at the same moment.
 - A snapshot that's empty, or has only blank lines and comments, is refused with an error of its
-  own, which names the snapshot and no line. A folder with no files loads, and `Snapshots.of` takes
-  an empty list.
-- Every entry in the folder is read as a snapshot, even a hidden one. A subfolder, a pipe, an
-  unreadable file or a link that leads out of the folder fails the load.
-- Two files that show the same namespace, such as `host` and `host~`, count as two namespaces.
+  own, which names the snapshot and no line. A folder with no snapshots loads, even if it has
+  entries that are passed over, and `Snapshots.of` takes an empty list.
+- An entry is passed over by its own name alone, whatever it is or holds. So `web~` is passed over
+  even if `web` is missing or fails to load, and a link called `web` is read even if it leads to
+  `web~`.
+- Any other entry that's a subfolder, a pipe, an unreadable file, or a link that leads nowhere or
+  out of the folder fails the load.
+- Two files that show the same namespace, such as `host` and `host.bak`, count as two namespaces.
 - A line ends at LF or CR LF. A comment with a lone CR in the middle is a bad line, since it could
   hide mounts.
 - A line whose first three bytes are a byte order mark (EF BB BF) is a bad line. Its error names the
