@@ -4,8 +4,9 @@ part of unmount
 
 // Reads a folder that has one snapshot for each namespace, which is named by its file.
 //
-// Nothing in the folder is skipped, since a snapshot that was left out might hold a busy copy. So
-// a subfolder, an unreadable file or a file with no mounts fails the call.
+// An entry whose name begins with . or ends with ~ is passed over. Nothing else is, since a
+// snapshot that was left out might hold a busy copy. So any other entry that's a subfolder, can't
+// be read or has no mounts fails the call.
 pub fn Snapshots.load(folder: grants.Readable) -> Snapshots fails io.Error | BadLine | NoMounts
     uses files.read {
   claim never panics
@@ -56,7 +57,7 @@ pub fn Snapshots.load(folder: grants.Readable) -> Snapshots fails io.Error | Bad
   }
 
   var mounts = List<Mount>()
-  names = folder.list_names(".")
+  names = folder.list_names(".").filter(name => not is_hidden_or_backup(name))
   for at, name in names {
     invariant are_read_from(names[..at], mounts)
     invariant every done in names[..at] { has_mount_in(done, mounts) }
@@ -73,6 +74,8 @@ pub fn Snapshots.load(folder: grants.Readable) -> Snapshots fails io.Error | Bad
 
   snapshots
 }
+
+fn is_hidden_or_backup(name: Str) -> Bool { name.starts_with(".") or name.ends_with("~") }
 
 // True if each of these files was read, and the mounts are just the ones that their lines describe.
 spec fn are_read_from(names: [Text], mounts: [Mount]) -> Bool {

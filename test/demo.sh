@@ -66,6 +66,34 @@ cp demo/snapshots/host "$work/failed"
 run 1 "$work/failed" host 22
 grep -q "snapshot web has no mounts" "$work/printed"
 
+# Hidden entries and backups are passed over, whatever they are and whatever the folder is called.
+edited="$work/.snapshots~"
+mkdir "$edited" "$edited/.git" "$edited/old~"
+printf '20 - / - - busy\n21 20 /srv 7 - idle\n' > "$edited/host"
+printf '40 - / - - busy\n41 40 /data - 7 idle\n' > "$edited/web"
+for name in 'web~' "$(printf '.\377')" "$(printf '\377~')"; do
+  sed s/idle/busy/ "$edited/web" > "$edited/$name"
+done
+printf 'b0VIM 9.0\0\0\0' > "$edited/.host.swp"
+: > "$edited/.gitkeep"
+mkfifo "$edited/.pipe"
+ln -s nothing "$edited/.#host"
+ln -s .. "$edited/outside~"
+run 0 "$edited" host 21
+diff - "$work/printed" <<'END'
+Would remove:
+mount 21 at /srv in namespace host
+mount 41 at /data in namespace web
+END
+
+# It's a link's own name that counts, and not its target's.
+ln -s 'web~' "$edited/job"
+run 3 "$edited" host 21
+diff - "$work/printed" <<'END'
+Refused:
+mount 41 at /data in namespace job is busy
+END
+
 # A pipe mustn't hang the load, and a link mustn't lead out of the folder.
 mkdir "$work/odd"
 echo "1 - / 1 - idle" | tee "$work/outside" > "$work/odd/host"
@@ -77,9 +105,9 @@ ln -s ../outside "$work/odd/entry"
 run 1 "$work/odd" host 1
 grep -q "access is denied" "$work/printed"
 
-# No file is left out for its name, even one that isn't UTF-8, and a link to nothing isn't either.
+# No other name is passed over, even one that isn't UTF-8, and a link to nothing fails the load.
 rm "$work/odd/entry"
-for name in 'mnt:[4026531840]' 'job~' 'a\b' "$(printf 'a\nb')" "$(printf 'a\377b')"; do
+for name in 'mnt:[4026531840]' '~job' 'a\b' "$(printf 'a\nb')" "$(printf 'a\377b')"; do
   echo "2 - /copy 1 - busy" > "$work/odd/$name"
 done
 run 3 "$work/odd" host 1

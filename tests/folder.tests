@@ -20,14 +20,9 @@ test "each file is a namespace" {
     == ["mount 2 at /data in namespace host", "mount 5 at /srv in namespace web"]
 }
 
-test "a hidden file is a snapshot too" {
-  Fs.write_file(".job", "3 - /in - 7 busy")
-  expect load().reach("host", 2) fails Refusal(refusal)
-    and "{refusal}" == "mount 3 at /in in namespace .job is busy"
-}
-
-test "a file is a snapshot whatever its name is" {
-  name = each("mnt:[4026531840]", "job~", "#job#", "job.bak", "README.md", "my job", "-", "é")
+test "a file is a snapshot whatever else its name is" {
+  name =
+    each("mnt:[4026531840]", "~job", "job.", "#job#", "job.bak", "README.md", "my job", "-", "é")
   Fs.write_file(name, "3 - /in - 7 busy")
   expect load().reach("host", 2) fails Refusal(refusal)
     and refusal.blockers is [blocker]
@@ -45,7 +40,7 @@ test "a bad line is named by its file" {
 }
 
 test "a file with no mounts fails the load, wherever it's listed" {
-  name = each(".job", "job", "web", "zoo")
+  name = each("a job", "job", "web", "zoo")
   Fs.write_file(name, each("", "# id parent\n   \n\n"))
   expect load() fails NoMounts(error) and error.namespace == name
 }

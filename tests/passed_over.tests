@@ -1,0 +1,107 @@
+// Backups and hidden entries in the folder, which a load passes over.
+
+import file_details
+import grants
+import io
+import system { FakeDisk }
+import ../snapshot { BadLine, NoMounts, parse_snapshot }
+import ../unmount { Refusal, Snapshots, UnknownMount }
+
+const host = "20 - / - - busy\n21 20 /srv 7 - idle\n"
+const web = "40 - / - - busy\n41 40 /data - 7 idle\n"
+const busy_web = "40 - / - - busy\n41 40 /data - 7 busy\n"
+const usual_reach = "mount 21 at /srv in namespace host, mount 41 at /data in namespace web"
+
+fn disk_with_snapshots() -> FakeDisk {
+  var disk = FakeDisk.new()
+  disk.write_file("host", host)
+  disk.write_file("web", web)
+  disk
+}
+
+with Fs, Disk, FileInfo, FileControl = disk_with_snapshots()
+
+fn load() -> Snapshots { Snapshots.load(grants.fake_folder().readable) }
+
+fn reach_of_21() -> Text { load().reach("host", 21).map(mount => "{mount}").join(", ") }
+
+test "a backup or a hidden file isn't a namespace" {
+  name = each("web~", ".web", ".web~", "job~", "~", "..job", "é~")
+  Fs.write_file(name, busy_web)
+  expect reach_of_21() == usual_reach
+  expect load().reach(name, 41) fails UnknownMount(error)
+    and error.namespace == name
+    and error.id == 41
+  expect load().plan([(name, 41)]) fails UnknownMount(_)
+}
+
+test "a backup adds no copy to a plan" {
+  Fs.write_file("host~", host)
+  expect "{load().plan([("host", 21)])}"
+    == "unmount mount 21 at /srv in namespace host\n  also mount 41 at /data in namespace web"
+}
+
+test "a backup adds no copy to a refusal" {
+  Fs.write_file("web", busy_web)
+  Fs.write_file("web~", busy_web)
+  expect reach_of_21() fails Refusal(refusal)
+    and "{refusal}" == "mount 41 at /data in namespace web is busy"
+}
+
+test "an editor's swap file and lock don't fail the load" {
+  Fs.write_file(".host.swp", "b0VIM 9.0\0\0\0")
+  file_details.make_symlink("nothing", ".#host")
+  expect reach_of_21() == usual_reach
+}
+
+test "a backup that can't be read doesn't fail the load" {
+  Fs.write_file("web~", web)
+  Fs.denied.push("web~")
+  expect reach_of_21() == usual_reach
+}
+
+test "git's entries don't fail the load, but another subfolder does" {
+  Fs.write_file(".gitkeep", "")
+  io.make_folders(".git")
+  expect reach_of_21() == usual_reach
+  io.make_folders("old")
+  expect load() fails io.Error { path: "old", reason: :is_folder, .. }
+}
+
+test "only a name's first and last characters count" {
+  Fs.write_file("db~1", "61 - /mnt - 7 busy")
+  Fs.write_file("pod.2", "71 - /mnt - 7 busy")
+  expect reach_of_21() fails Refusal(refusal)
+    and refusal.blockers.map(blocker => "{blocker.mount.namespace}:{blocker.mount.id}")
+      == ["db~1:61", "pod.2:71"]
+}
+
+test "a backup doesn't stand in for a snapshot that fails to load" {
+  Fs.write_file("web~", web)
+  Fs.write_file("web", "")
+  expect load() fails NoMounts { namespace: "web" }
+  Fs.write_file("web", "41 40 /data - 7 bu")
+  expect load() fails BadLine { namespace: "web", line_number: 1, problem: :bad_state }
+  Fs.denied.push("web")
+  expect load() fails io.Error { path: "web", reason: :denied, .. }
+}
+
+test "the folder's own name doesn't matter" {
+  Fs.files.clear()
+  Fs.write_file(".snapshots~/host", host)
+  Fs.write_file(".snapshots~/web", web)
+  copies = Snapshots.load(grants.readable(".snapshots~")).reach("host", 21)
+  expect copies.map(mount => "{mount}").join(", ") == usual_reach
+}
+
+test "a folder with nothing but backups has no mounts" {
+  Fs.files.clear()
+  Fs.write_file("host~", host)
+  expect reach_of_21() fails UnknownMount(_)
+}
+
+test "text that a caller hands over keeps its namespace" {
+  name = each("web~", ".web")
+  snapshots = Snapshots.of(parse_snapshot("host", host) + parse_snapshot(name, web))
+  expect snapshots.reach("host", 21).map(mount => "{mount.namespace}") == ["host", name]
+}
