@@ -11,20 +11,29 @@ pub fn Snapshots.load(folder: grants.Readable) -> Snapshots fails io.Error | Bad
     uses files.read {
   claim never panics
 
-  // The snapshots hold every mount that's written in any file that the folder lists, and no other.
+  // The snapshots hold every mount that's written in any file that the folder lists and that isn't
+  // passed over, and no other.
   claim if succeeds {
     any grants.Readable.list_names(_, listed) returned names {
       listed == "."
         and any Snapshots.of(mounts) returned _ {
-          are_read_from(names, mounts) and result.holds_just(mounts)
+          are_read_from(snapshots_among(names), mounts) and result.holds_just(mounts)
         }
+    }
+  }
+
+  // A backup or a hidden entry is never read, so it can't fail the load. Nor is it a namespace.
+  claim before grants.Readable.read(_, file, _) { not is_passed_over(file) }
+  claim if succeeds {
+    every name: Text {
+      if is_passed_over(name) { not result.has_namespace(name) }
     }
   }
 
   // There's never an answer from a folder in which a snapshot has no mounts.
   claim if succeeds {
     any grants.Readable.list_names(_, listed) returned names {
-      listed == "." and every name in names { result.has_namespace(name) }
+      listed == "." and every name in snapshots_among(names) { result.has_namespace(name) }
     }
   }
 
@@ -45,7 +54,7 @@ pub fn Snapshots.load(folder: grants.Readable) -> Snapshots fails io.Error | Bad
     })
       or any grants.Readable.list_names(_, _) returned names {
         any Snapshots.of(mounts) failed _ {
-          are_read_from(names, mounts) and names_a_fault(mounts, error)
+          are_read_from(snapshots_among(names), mounts) and names_a_fault(mounts, error)
         }
       }
   }
@@ -76,6 +85,11 @@ pub fn Snapshots.load(folder: grants.Readable) -> Snapshots fails io.Error | Bad
 }
 
 fn is_hidden_or_backup(name: Str) -> Bool { name.starts_with(".") or name.ends_with("~") }
+
+// The names that README.md says a load passes over. The claims use this, and not the code's test.
+spec fn is_passed_over(name: Str) -> Bool { name.bytes.first() == '.' or name.bytes.last() == '~' }
+
+spec fn snapshots_among(names: [Text]) -> [Text] { names.filter(name => not is_passed_over(name)) }
 
 // True if each of these files was read, and the mounts are just the ones that their lines describe.
 spec fn are_read_from(names: [Text], mounts: [Mount]) -> Bool {
