@@ -72,9 +72,13 @@ If there's none, the affected mounts are in each other's way, and it names those
 covered after every possible step.
 
 ## Snapshots
-Each file in the folder is one namespace, and gives it its name. A line has six fields, separated by
-spaces or tabs. Blank lines and lines that begin with `#` are skipped. Lines end in LF or CR LF, and
-mustn't begin with a byte order mark.
+Each file in the folder is one namespace, and gives it its name. But a load passes over any file,
+subfolder or link **whose name begins with `.` or ends with `~`**, such as `.git`, `.host.swp` or
+`web~`. Every other entry is read, including `pod.2`, `db~1`, `web.bak` and `#web#`. The folder's
+own name doesn't matter, and mounts or text that you hand over directly can have any namespace.
+
+A line has six fields, separated by spaces or tabs. Blank lines and lines that begin with `#` are
+skipped. Lines end in LF or CR LF, and mustn't begin with a byte order mark.
 
     # id  parent  mount point    peer group  slave of  state
     60    -       /              -           -         busy
@@ -90,7 +94,7 @@ mustn't begin with a byte order mark.
 
 **A namespace with no file, or a file that's cut short after one of its mounts, can hide a busy
 copy.** The load can't tell, and you may get a reach where a refusal was due. So check that every
-capture finished.
+capture finished, and that none was saved under a name that's passed over.
 
 Loading two million mounts takes about 2 seconds and 1.3 GB. A reach then takes time in
 proportion to the copies and children that it finds. A plan looks at every mount, however few you
@@ -131,7 +135,8 @@ Of reading the snapshots:
   format. It says that the snapshot has no mounts just when every line is blank or a comment.
 - `Snapshots.of` keeps every mount that it's given, and adds none. It fails just when an id is used
   twice in a namespace, or parents or masters form a loop. The line that it names has that problem.
-- `Snapshots.load` reads every name that the folder lists, and holds just the mounts that are
+- `Snapshots.load` never reads a name that begins with `.` or ends with `~`, and gives no namespace
+  such a name. It reads every other name that the folder lists, and holds just the mounts that are
   written in those files. It never succeeds if one of them has no mounts. It fails only if the
   listing or a read fails, or for one of the faults above, in the snapshot that it names. It sets no
   limit of its own on a file's size.
