@@ -102,6 +102,10 @@ name. With two million loaded, a small one takes about 0.3 seconds, and one that
 takes about 2.
 
 ## What's proved
+The proofs are about what the snapshots say, and not about what Linux would do. A *propagation
+chain* goes from a mount to its peers and the slaves of its group, and on from those. A mount is
+*covered* if a line in the same snapshot names it as its parent.
+
 Of a reach:
 - A reach starts with the mount that was asked about. It has every mount that a propagation chain
   leads to, once each, and no other.
@@ -118,35 +122,38 @@ Of a plan, whose rules plan_rules.stet states:
 - Of the wanted mounts that could go next, a step takes the highest id in the namespace that's first
   in byte order.
 - A plan removes every affected mount once, and no other mount.
-- It's refused only if every order of steps would leave a wanted mount.
+- It's refused only if every order of steps would leave a wanted mount. Only wanted mounts get
+  steps, so a longer list may get a plan where a shorter one is refused.
 - A refusal names at least one busy or covered mount. It names just the mounts and the children that
   "Plans" above says, once each.
-- It fails for an unknown mount just when the list has one, and names the first.
+- If the list has an unknown mount, the error names the first one. No other list gets that error.
 - It always ends, without a panic.
 
 Of reading the snapshots:
 - `parse_line` gives a mount whose six fields are the ones that are written, and which isn't its own
-  parent. It fails just when the line breaks the format, and then names the line and a problem that
-  it has. That's a byte order mark if the line begins with one. If not, it's a carriage return just
-  when there's one inside a comment, or inside a line that doesn't have six fields. format.stet
-  states the format.
+  parent. It fails just when the line breaks the format, which format.stet states.
+- Its error names the line and a problem that the line has. A byte order mark at the start comes
+  before any other problem. Next comes a carriage return, but only one inside a comment, or inside a
+  line that doesn't have six fields.
 - `parse_snapshot` gives one mount for each line that's neither blank nor a comment, in order and
   with its line number, and never an empty list. Otherwise it names the first line that breaks the
   format. It says that the snapshot has no mounts just when every line is blank or a comment.
 - `Snapshots.of` keeps every mount that it's given, and adds none. It fails just when an id is used
   twice in a namespace, or parents or masters form a loop. The line that it names has that problem.
 - `Snapshots.load` never reads a name that begins with `.` or ends with `~`, and gives no namespace
-  such a name. It reads every other name that the folder lists, and holds just the mounts that are
-  written in those files. It never succeeds if one of them has no mounts. It fails only if the
-  listing or a read fails, or for one of the faults above, in the snapshot that it names. It sets no
-  limit of its own on a file's size.
-- None of these four panics, and the first three always end.
+  such a name. If it succeeds, it has read every other name that the folder lists, and holds just
+  the mounts that are written in those files. Each file has at least one mount.
+- A load fails only if the folder or a file can't be read, or if the snapshot that it names has one
+  of the faults above. It sets no limit of its own on a file's size.
+- None of these four calls panics, and all but `Snapshots.load` are proved to end.
 
 The compiler also checks that `Snapshots.load` can only read files, and never change them.
 
-The proofs stop at the folder. They take what `grants` lists and reads as given, and assume that it
-doesn't panic. They can't tell that a namespace has no file, or that a file was cut short after
-one of its mounts, or changed during the load. They don't cover time or running out of memory.
+The proofs stop at the folder. They trust `grants` to list and read it correctly, without a panic.
+They can't tell that a namespace has no file, that a parent or a group is mistyped, or that a file
+was cut short after one of its mounts, or changed during the load. Any of those can give you a reach
+or a plan where a refusal was due. So don't load while a snapshot is being saved: an editor may have
+renamed `web` to `web~` for a moment. The proofs don't cover time or running out of memory.
 
 These are only tested: that real folders load, with odd names, pipes, links and very large files;
 that a failing disk never gives a smaller reach; the order of the copies after the first; that
