@@ -66,6 +66,14 @@ cp demo/snapshots/host "$work/failed"
 run 1 "$work/failed" host 22
 grep -q "snapshot web has no mounts" "$work/printed"
 
+# A capture that's saved under a hidden name mustn't go unnoticed.
+mkdir "$work/hidden"
+printf '20 - / - - busy\n21 20 /srv 7 - idle\n' > "$work/hidden/host"
+printf '40 - / - - busy\n41 40 /data - 7 idle\n' > "$work/hidden/web"
+echo '61 - /mnt - 7 busy' > "$work/hidden/.job"
+run 0 "$work/hidden" host 21
+grep -qF .job "$work/printed"
+
 # Hidden entries and backups are passed over, whatever they are and whatever the folder is called.
 edited="$work/.snapshots~"
 mkdir "$edited" "$edited/.git" "$edited/old~"

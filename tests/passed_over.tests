@@ -105,3 +105,10 @@ test "text that a caller hands over keeps its namespace" {
   snapshots = Snapshots.of(parse_snapshot("host", host) + parse_snapshot(name, web))
   expect snapshots.reach("host", 21).map(mount => "{mount.namespace}") == ["host", name]
 }
+
+test "a backup whose original is missing fails the load" {
+  backup = each("web~", "web.~2~")
+  io.remove("web")
+  Fs.write_file(backup, busy_web)
+  expect load() fails error and "{error}".contains(backup)
+}
