@@ -22,6 +22,21 @@ pub fn Snapshots.load(folder: grants.Readable) -> Snapshots fails io.Error | Bad
     }
   }
 
+  // Nothing is left out silently. Each entry is a namespace or else is reported as passed over, and
+  // a backup is never all that's left of a snapshot.
+  claim if succeeds {
+    any grants.Readable.list_names(_, listed) returned names {
+      listed == "."
+        and every name in names { result.has_namespace(name) != result.passed_over.has(name) }
+    }
+  }
+
+  claim if succeeds {
+    any grants.Readable.list_names(_, listed) returned names {
+      listed == "." and every name in names { not lacks_original(names, name) }
+    }
+  }
+
   // A backup or a hidden entry is never read, so it can't fail the load. Nor is it a namespace.
   claim before grants.Readable.read(_, file, _) { not is_passed_over(file) }
   claim if succeeds {
@@ -88,6 +103,28 @@ fn is_hidden_or_backup(name: Str) -> Bool { name.starts_with(".") or name.ends_w
 
 // The names that README.md says a load passes over. The claims use this, and not the code's test.
 spec fn is_passed_over(name: Str) -> Bool { name.bytes.first() == '.' or name.bytes.last() == '~' }
+
+// True if the name is a backup's, and its original isn't among the names.
+spec fn lacks_original(names: [Text], name: Str) -> Bool {
+  name.bytes.first() != '.'
+    and name.bytes.last() == '~'
+    and every other in names { not is_original_of(other, name) }
+}
+
+// True if the original is the backup without its numbered ending, or else without its final tildes.
+spec fn is_original_of(original: [u8], backup: [u8]) -> Bool {
+  if not backup.starts_with(original) { return false }
+  ending = backup[original.size..]
+  if any at in 0..backup.size { is_numbered_ending(backup[at..]) } {
+    is_numbered_ending(ending)
+  } else {
+    original.last() != '~' and every byte in ending { byte == '~' }
+  }
+}
+
+spec fn is_numbered_ending(ending: [u8]) -> Bool {
+  ending is ['.', '~', _, .., '~'] and every at in 2..ending.size - 1 { '0' <= ending[at] <= '9' }
+}
 
 spec fn snapshots_among(names: [Text]) -> [Text] { names.filter(name => not is_passed_over(name)) }
 

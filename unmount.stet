@@ -25,6 +25,8 @@ pub type Snapshots {
   peers: Groups<Group, Mount>,
   slaves: Groups<Group, Mount>,
   ranks: ProofOnly<Map<GroupNumber, Int>>,
+  // The names in the folder that a load didn't read, in byte order.
+  pub readonly passed_over: List<Text> = [],
 }
   claim are_named_rightly(@mounts)
   claim @children.joins(@mounts.by_id, @mounts.by_id)
