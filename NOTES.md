@@ -10,9 +10,9 @@ None.
 4. I get a reach only if no copy is busy or covered. Otherwise I get a refusal that names at least
    one such copy, and blames no other mount.
 5. A line gives a mount that isn't its own parent, or else an error that names the line.
-6. No snapshot is left out silently, nor is any line that's neither blank nor a comment, and nothing
-   in the folder is changed. Every entry is a snapshot, unless its name begins with `.` or ends with
-   `~`.
+6. No snapshot is left out silently, whatever its name: each entry is read, is reported as passed
+   over, or fails the load. Nor is any line that's neither blank nor a comment left out, and nothing
+   in the folder is changed.
 7. Valid snapshots are accepted, and every error is true of the snapshot or the line that it names.
 8. I never get an answer from a folder in which a snapshot has no mounts.
 9. If I follow a plan in order, no step removes a copy that's busy or still covered, and each
@@ -21,7 +21,8 @@ None.
 11. I'm refused a plan only if no order of steps would work, and the refusal names at least one busy
     or covered mount.
 12. An entry whose name begins with `.` or ends with `~`, such as an editor's backup or swap file,
-    never changes an answer or fails a load.
+    is never read, and never changes an answer. It only fails a load if it's a backup whose original
+    the folder doesn't list.
 
 ## Other rules
 - An unmount follows the mount's own group. Linux follows the group of the mount's *parent*, and
@@ -37,8 +38,7 @@ None.
   overlapping trees make no difference to a plan or a refusal.
 - A step unmounts a wanted mount that's still there, and removes its reach among the mounts that are
   left. It's only taken if that reach wouldn't be refused. Of the mounts that could go next, it's
-  the highest id in the namespace whose name is first in byte order. For a file name that isn't
-  UTF-8, that goes by the name's own bytes.
+  the highest id in the namespace whose name is first in byte order.
 - If my list has an unknown mount, the error names the first one, and comes before any refusal.
 - A refused plan gives no steps. It names each affected mount that's busy or has a child that isn't
   affected, with just those children. If there's none, it names each affected mount that's still
@@ -49,10 +49,13 @@ None.
 - A snapshot needs no closing line, and nothing checks that the files were taken at the same moment.
 - A snapshot that's empty, or has only blank lines and comments, is refused with an error of its
   own, which names the snapshot and no line. A folder with no snapshots loads, even if it has
-  entries that are passed over, and `Snapshots.of` takes an empty list.
-- An entry is passed over by its own name alone, whatever it is or holds. So `web~` is passed over
-  even if `web` is missing or fails to load, and a link called `web` is read even if it leads to
-  `web~`.
+  hidden entries, and `Snapshots.of` takes an empty list.
+- An entry is passed over by its own name alone, whatever it is or holds. So `web~` doesn't stand in
+  for a `web` that fails to load, and a link called `web` is read even if it leads to `web~`.
+- A numbered ending is `.~`, one or more ASCII digits, and `~`. Only one is taken off, so the
+  original of `web~.~2~` is `web~`. A name that's all tildes never has an original.
+- Backups are checked before any file is read. If several lack their originals, one is named.
+- Byte order goes by a file name's own bytes, even if it isn't UTF-8.
 - Any other entry that's a subfolder, a pipe, an unreadable file, or a link that leads nowhere or
   out of the folder fails the load.
 - Two files that show the same namespace, such as `host` and `host.bak`, count as two namespaces.

@@ -18,6 +18,7 @@ import local/unmount { Refusal, Snapshots }
 
 fn main() {
   snapshots = Snapshots.load(grants.readable("snapshots"))
+  for name in snapshots.passed_over { Log.line("passed over {name}") }
   copies = snapshots.reach("host", 21) catch Refusal(refusal) {
     Console.print("{refusal}")
     return
@@ -29,11 +30,12 @@ fn main() {
 
 | Call | Returns | Fails with |
 |-|-|-|
-| `Snapshots.load(folder)` | The snapshots in a folder | `io.Error`, `BadLine`, `NoMounts` |
+| `Snapshots.load(folder)` | The snapshots in a folder | `io.Error`, `BadLine`, `NoMounts`, `NoOriginal` |
 | `Snapshots.of(mounts)` | The same, from mounts that you already have | `BadLine` |
 | `snapshots.reach(namespace, id)` | The copies, starting with that mount | `Refusal`, `UnknownMount` |
 | `snapshots.plan(names)` | The steps that unmount those mounts' trees | `Refusal`, `UnknownMount` |
 | `snapshots.get(namespace, id)` | One mount, or none | |
+| `snapshots.passed_over` | The names that the load passed over, in byte order | |
 | `parse_snapshot(namespace, contents)` | One file's mounts | `BadLine`, `NoMounts` |
 | `parse_line(namespace, line_number, line)` | One mount | `BadLine` |
 
@@ -76,6 +78,13 @@ Each file in the folder is one namespace, and gives it its name. But a load pass
 subfolder or link **whose name begins with `.` or ends with `~`**, such as `.git`, `.host.swp` or
 `web~`. Every other entry is read, including `pod.2`, `db~1`, `web.bak` and `#web#`. The folder's
 own name doesn't matter, and mounts or text that you hand over directly can have any namespace.
+
+`snapshots.passed_over` lists the names that were passed over, and the demo names each on standard
+error. Show them to your user, since a capture that was saved as `.job` can hide a busy copy.
+
+A name that ends with `~` and doesn't begin with `.` is a *backup*. Its *original* is that name
+without a numbered ending like `.~2~`, or else without its final `~` characters. If the folder
+doesn't list the original, the load fails with `NoOriginal`, which names the `backup`.
 
 A line has six fields, separated by spaces or tabs. Blank lines and lines that begin with `#` are
 skipped. Lines end in LF or CR LF, and mustn't begin with a byte order mark.
@@ -143,8 +152,11 @@ Of reading the snapshots:
 - `Snapshots.load` never reads a name that begins with `.` or ends with `~`, and gives no namespace
   such a name. If it succeeds, it has read every other name that the folder lists, and holds just
   the mounts that are written in those files. Each file has at least one mount.
-- A load fails only if the folder or a file can't be read, or if the snapshot that it names has one
-  of the faults above. It sets no limit of its own on a file's size.
+- If a load succeeds, every backup's original is listed, and `passed_over` has just the listed names
+  that weren't read, in byte order.
+- A load fails only if the folder or a file can't be read, if the backup that it names has no
+  original, or if the snapshot that it names has one of the faults above. It sets no limit of its
+  own on a file's size.
 - None of these four calls panics, and all but `Snapshots.load` are proved to end.
 
 The compiler also checks that `Snapshots.load` can only read files, and never change them.
@@ -152,8 +164,8 @@ The compiler also checks that `Snapshots.load` can only read files, and never ch
 The proofs stop at the folder. They trust `grants` to list and read it correctly, without a panic.
 They can't tell that a namespace has no file, that a parent or a group is mistyped, or that a file
 was cut short after one of its mounts, or changed during the load. Any of those can give you a reach
-or a plan where a refusal was due. So don't load while a snapshot is being saved: an editor may have
-renamed `web` to `web~` for a moment. The proofs don't cover time or running out of memory.
+or a plan where a refusal was due. So don't load while a snapshot is being saved. The proofs don't
+cover time or running out of memory.
 
 These are only tested: that real folders load, with odd names, pipes, links and very large files;
 that a failing disk never gives a smaller reach; the order of the copies after the first; that

@@ -2,13 +2,22 @@
 
 part of unmount
 
+// An editor may rename a snapshot to make its backup, and die before it writes the new one. If that
+// backup were passed over, a busy copy in its namespace would go unseen.
+pub data NoOriginal { backup: Text }
+
+NoOriginal is Shown {
+  fn text(self) -> LogLine { "backup {@backup} has no original in the folder" }
+}
+
 // Reads a folder that has one snapshot for each namespace, which is named by its file.
 //
-// An entry whose name begins with . or ends with ~ is passed over. Nothing else is, since a
-// snapshot that was left out might hold a busy copy. So any other entry that's a subfolder, can't
-// be read or has no mounts fails the call.
-pub fn Snapshots.load(folder: grants.Readable) -> Snapshots fails io.Error | BadLine | NoMounts
-    uses files.read {
+// An entry whose name begins with . or ends with ~ is passed over, and listed in `passed_over`.
+// Nothing else is, since a snapshot that was left out might hold a busy copy. So any other entry
+// that's a subfolder, can't be read or has no mounts fails the call, as does a backup whose
+// original is missing.
+pub fn Snapshots.load(folder: grants.Readable) -> Snapshots
+    fails io.Error | BadLine | NoMounts | NoOriginal uses files.read {
   claim never panics
 
   // The snapshots hold every mount that's written in any file that the folder lists and that isn't
@@ -37,7 +46,17 @@ pub fn Snapshots.load(folder: grants.Readable) -> Snapshots fails io.Error | Bad
     }
   }
 
-  // A backup or a hidden entry is never read, so it can't fail the load. Nor is it a namespace.
+  // The report has just the names that are passed over, as often as they're listed, in byte order.
+  claim if succeeds {
+    any grants.Readable.list_names(_, listed) returned names {
+      listed == "."
+        and is_permutation(result.passed_over, names.filter(name => is_passed_over(name)))
+        and are_in_byte_order(result.passed_over)
+    }
+  }
+
+  // A backup or a hidden entry is never read, so what it holds can't fail the load. Nor is it a
+  // namespace.
   claim before grants.Readable.read(_, file, _) { not is_passed_over(file) }
   claim if succeeds {
     every name: Text {
@@ -52,8 +71,8 @@ pub fn Snapshots.load(folder: grants.Readable) -> Snapshots fails io.Error | Bad
     }
   }
 
-  // It only fails if the folder or one of its files can't be read, or a line or a file has the
-  // fault named.
+  // It only fails if the folder or one of its files can't be read, or a line, a file or a backup
+  // has the fault named.
   claim if fails io.Error(_) {
     grants.Readable.list_names(_, ".") failed _
       or any grants.Readable.list_names(_, _) returned names {
@@ -80,8 +99,16 @@ pub fn Snapshots.load(folder: grants.Readable) -> Snapshots fails io.Error | Bad
     }
   }
 
+  claim if fails NoOriginal(error) {
+    any grants.Readable.list_names(_, listed) returned names {
+      listed == "." and names.has(error.backup) and lacks_original(names, error.backup)
+    }
+  }
+
+  entries = folder.list_names(".")
+  check_backups(entries)
   var mounts = List<Mount>()
-  names = folder.list_names(".").filter(name => not is_hidden_or_backup(name))
+  names = entries.filter(name => not is_hidden_or_backup(name))
   for at, name in names {
     invariant are_read_from(names[..at], mounts)
     invariant every done in names[..at] { has_mount_in(done, mounts) }
@@ -91,15 +118,47 @@ pub fn Snapshots.load(folder: grants.Readable) -> Snapshots fails io.Error | Bad
     prove mounts[before.size].namespace == name
   }
 
-  snapshots = Snapshots.of(mounts)
+  var snapshots = Snapshots.of(mounts)
+  snapshots.passed_over = in_byte_order(entries.filter(name => is_hidden_or_backup(name)))
   prove every mount in mounts {
     snapshots.holds(mount) and snapshots.has_namespace(mount.namespace)
   }
 
+  prove every name in entries { snapshots.passed_over.has(name) == is_passed_over(name) }
+  prove every name in entries { names.has(name) != is_passed_over(name) }
+  prove every name in entries { snapshots.has_namespace(name) == names.has(name) }
   snapshots
 }
 
 fn is_hidden_or_backup(name: Str) -> Bool { name.starts_with(".") or name.ends_with("~") }
+
+fn check_backups(names: [Text]) fails NoOriginal {
+  claim if succeeds {
+    every name in names { not lacks_original(names, name) }
+  }
+
+  claim if fails error {
+    names.has(error.backup) and lacks_original(names, error.backup)
+  }
+
+  listed = Set.of(names)
+  for name in names {
+    is_backup = name.ends_with("~") and not name.starts_with(".")
+    if is_backup and not listed.has(original_of(name)) { fail NoOriginal { backup: name } }
+  }
+}
+
+fn original_of(backup: Str) -> Str {
+  proved require backup.ends_with("~")
+  claim every name: Text { is_original_of(name, backup) == (name == result) }
+
+  unnumbered = backup.trim_suffix("~").trim_end_chars(digits)
+  has_number = unnumbered.size < backup.size - 1
+  if has_number and unnumbered.strip_suffix(".~") is some(original) { return original }
+  backup.trim_end_chars("~")
+}
+
+const digits = ascii_set("0123456789")
 
 // The names that README.md says a load passes over. The claims use this, and not the code's test.
 spec fn is_passed_over(name: Str) -> Bool { name.bytes.first() == '.' or name.bytes.last() == '~' }

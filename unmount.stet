@@ -203,3 +203,18 @@ pub fn Snapshots.get(self, namespace: Str, id: u64) -> read Mount? {
 
   @mounts.get(try @mounts.find((copy namespace, id)))
 }
+
+// Sorts by a file name's own bytes, since the text of one that isn't UTF-8 would sort differently.
+fn in_byte_order(names: [Text]) -> List<Text> {
+  claim is_permutation(result, names) and are_in_byte_order(result)
+
+  names.sorted_by(name => system.raw_name_bytes(name))
+}
+
+spec fn are_in_byte_order(names: [Text]) -> Bool {
+  every at, name in names {
+    every earlier in names[..at] {
+      system.raw_name_bytes(earlier) <= system.raw_name_bytes(name)
+    }
+  }
+}

@@ -17,7 +17,7 @@ fn main() -> u8 {
 
 fn print_reach(folder: Setting, namespace: Str, id_text: Str) -> u8 {
   id = id_text.to_u64() else return usage()
-  copies = Snapshots.load(grants.readable("{folder}")).reach(namespace, id)
+  copies = load(folder).reach(namespace, id)
   Console.print("Would remove:")
   for mount in copies { Console.print("{mount}") }
   0
@@ -30,9 +30,15 @@ fn print_plan(folder: Setting, pairs: [Text]) -> u8 {
     names.push((namespace, id.to_u64() else return usage()))
   }
 
-  plan = Snapshots.load(grants.readable("{folder}")).plan(names)
+  plan = load(folder).plan(names)
   for step in plan.steps { Console.print("{step}") }
   0
+}
+
+fn load(folder: Setting) -> Snapshots {
+  snapshots = Snapshots.load(grants.readable("{folder}"))
+  for name in snapshots.passed_over { Log.line("passed over {name}") }
+  snapshots
 }
 
 fn usage() -> u8 {

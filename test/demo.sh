@@ -6,20 +6,26 @@ work=$(mktemp -d)
 trap 'rm -r "$work"' EXIT
 stet build demo/main.stet -o "$work/demo"
 
-# Takes the expected exit code and then the demo's arguments, and saves what it prints.
+# Takes the expected exit code and then the demo's arguments, and saves what it prints and logs.
 run() {
   expected=$1
   shift
   code=0
-  timeout 60 "$work/demo" "$@" > "$work/printed" 2>&1 || code=$?
+  timeout 60 "$work/demo" "$@" > "$work/printed" 2> "$work/logged" || code=$?
   if [ "$code" != "$expected" ]; then
     echo "demo $*: exited with $code, and not $expected"
-    head "$work/printed"
+    head "$work/printed" "$work/logged"
     exit 1
   fi
 }
 
-run 0 demo/snapshots host 21
+# Takes the same, and also expects nothing on standard error.
+run_quietly() {
+  run "$@"
+  diff /dev/null "$work/logged"
+}
+
+run_quietly 0 demo/snapshots host 21
 diff - "$work/printed" <<'END'
 Would remove:
 mount 21 at /srv/data in namespace host
@@ -28,14 +34,14 @@ mount 61 at /mnt/source in namespace backup
 mount 62 at /mnt/mirror in namespace backup
 END
 
-run 3 demo/snapshots host 22
+run_quietly 3 demo/snapshots host 22
 diff - "$work/printed" <<'END'
 Refused:
 mount 63 at /mnt/logs in namespace backup is covered by mount 64 at /mnt/logs/old
 mount 42 at /var/log/app in namespace web is busy
 END
 
-run 0 --plan demo/snapshots backup 63 host 21
+run_quietly 0 --plan demo/snapshots backup 63 host 21
 diff - "$work/printed" <<'END'
 unmount mount 64 at /mnt/logs/old in namespace backup
 unmount mount 63 at /mnt/logs in namespace backup
@@ -45,17 +51,17 @@ unmount mount 21 at /srv/data in namespace host
   also mount 62 at /mnt/mirror in namespace backup
 END
 
-run 3 --plan demo/snapshots host 22
+run_quietly 3 --plan demo/snapshots host 22
 diff - "$work/printed" <<'END'
 Refused:
 mount 63 at /mnt/logs in namespace backup is covered by mount 64 at /mnt/logs/old
 mount 42 at /var/log/app in namespace web is busy
 END
 
-run 0 --plan demo/snapshots
+run_quietly 0 --plan demo/snapshots
 [ ! -s "$work/printed" ]
 run 1 --plan demo/snapshots host 20 web 99
-grep -q "there is no mount 99 in namespace web" "$work/printed"
+grep -q "there is no mount 99 in namespace web" "$work/logged"
 run 2 --plan demo/snapshots host 21 web
 run 2 --plan demo/snapshots host x
 
@@ -64,15 +70,35 @@ mkdir "$work/failed"
 cp demo/snapshots/host "$work/failed"
 : > "$work/failed/web"
 run 1 "$work/failed" host 22
-grep -q "snapshot web has no mounts" "$work/printed"
+grep -q "snapshot web has no mounts" "$work/logged"
 
 # A capture that's saved under a hidden name mustn't go unnoticed.
 mkdir "$work/hidden"
 printf '20 - / - - busy\n21 20 /srv 7 - idle\n' > "$work/hidden/host"
 printf '40 - / - - busy\n41 40 /data - 7 idle\n' > "$work/hidden/web"
 echo '61 - /mnt - 7 busy' > "$work/hidden/.job"
+cp "$work/hidden/web" "$work/hidden/web~"
+mkdir "$work/hidden/.git"
+printf 'passed over %s\n' .git .job '"web~"' > "$work/passed_over"
 run 0 "$work/hidden" host 21
-grep -qF .job "$work/printed"
+diff "$work/passed_over" "$work/logged"
+diff - "$work/printed" <<'END'
+Would remove:
+mount 21 at /srv in namespace host
+mount 41 at /data in namespace web
+END
+
+run 0 --plan "$work/hidden" host 21
+diff "$work/passed_over" "$work/logged"
+run 3 "$work/hidden" host 20
+diff "$work/passed_over" "$work/logged"
+run 3 --plan "$work/hidden" host 20
+diff "$work/passed_over" "$work/logged"
+
+# Nor must a snapshot of which only the backup is left.
+rm "$work/hidden/web"
+run 1 "$work/hidden" host 21
+grep -q 'backup "web~" has no original' "$work/logged"
 
 # Hidden entries and backups are passed over, whatever they are and whatever the folder is called.
 edited="$work/.snapshots~"
@@ -83,6 +109,7 @@ for name in 'web~' "$(printf '.\377')" "$(printf '\377~')"; do
   sed s/idle/busy/ "$edited/web" > "$edited/$name"
 done
 printf 'b0VIM 9.0\0\0\0' > "$edited/.host.swp"
+for name in old outside "$(printf '\377')"; do echo "1 - / - - idle" > "$edited/$name"; done
 : > "$edited/.gitkeep"
 mkfifo "$edited/.pipe"
 ln -s nothing "$edited/.#host"
@@ -93,6 +120,7 @@ Would remove:
 mount 21 at /srv in namespace host
 mount 41 at /data in namespace web
 END
+[ "$(grep -c '^passed over' "$work/logged")" = 10 ]
 
 # It's a link's own name that counts, and not its target's.
 ln -s 'web~' "$edited/job"
@@ -107,11 +135,11 @@ mkdir "$work/odd"
 echo "1 - / 1 - idle" | tee "$work/outside" > "$work/odd/host"
 mkfifo "$work/odd/entry"
 run 1 "$work/odd" host 1
-grep -q "it's a pipe" "$work/printed"
+grep -q "it's a pipe" "$work/logged"
 rm "$work/odd/entry"
 ln -s ../outside "$work/odd/entry"
 run 1 "$work/odd" host 1
-grep -q "access is denied" "$work/printed"
+grep -q "access is denied" "$work/logged"
 
 # No other name is passed over, even one that isn't UTF-8, and a link to nothing fails the load.
 rm "$work/odd/entry"
@@ -122,7 +150,7 @@ run 3 "$work/odd" host 1
 [ "$(grep -c 'is busy$' "$work/printed")" = 5 ]
 ln -s nothing "$work/odd/entry"
 run 1 "$work/odd" host 1
-grep -q "no such file" "$work/printed"
+grep -q "no such file" "$work/logged"
 
 # A search that was recursive or quadratic wouldn't finish these.
 size=300000
@@ -138,8 +166,8 @@ run 3 "$work/peers" host 1
 # One more line closes each of those chains into a loop.
 echo "$((size + 1)) - /m 1 $((size + 1)) idle" >> "$work/masters/host"
 run 1 "$work/masters" host 1
-grep -q "line [0-9]*: the mount's peer group is a slave of itself" "$work/printed"
+grep -q "line [0-9]*: the mount's peer group is a slave of itself" "$work/logged"
 
 echo "$((size + 1)) 1 /m - - idle" >> "$work/peers/host"
 run 1 "$work/peers" host 1
-grep -q "line [0-9]*: the mount is its own ancestor" "$work/printed"
+grep -q "line [0-9]*: the mount is its own ancestor" "$work/logged"

@@ -5,7 +5,7 @@ import grants
 import io
 import system { FakeDisk }
 import ../snapshot { BadLine, NoMounts, parse_snapshot }
-import ../unmount { Refusal, Snapshots, UnknownMount }
+import ../unmount { NoOriginal, Refusal, Snapshots, UnknownMount }
 
 const host = "20 - / - - busy\n21 20 /srv 7 - idle\n"
 const web = "40 - / - - busy\n41 40 /data - 7 idle\n"
@@ -26,7 +26,8 @@ fn load() -> Snapshots { Snapshots.load(grants.fake_folder().readable) }
 fn reach_of_21() -> Text { load().reach("host", 21).map(mount => "{mount}").join(", ") }
 
 test "a backup or a hidden file isn't a namespace" {
-  name = each("web~", ".web", ".web~", "job~", "~", "..job", "é~")
+  name = each("web~", ".web", ".web~", "job~", "..job", "é~")
+  for original in ["job", "é"] { Fs.write_file(original, "1 - / - - idle") }
   Fs.write_file(name, busy_web)
   expect reach_of_21() == usual_reach
   expect load().reach(name, 41) fails UnknownMount(error)
@@ -94,21 +95,88 @@ test "the folder's own name doesn't matter" {
   expect copies.map(mount => "{mount}").join(", ") == usual_reach
 }
 
-test "a folder with nothing but backups has no mounts" {
+test "a folder with nothing but hidden entries has no mounts, and one of backups fails to load" {
   Fs.files.clear()
-  Fs.write_file("host~", host)
+  Fs.write_file(".host", host)
   expect reach_of_21() fails UnknownMount(_)
+  Fs.write_file("host~", host)
+  expect load() fails NoOriginal { backup: "host~" }
 }
 
 test "text that a caller hands over keeps its namespace" {
   name = each("web~", ".web")
   snapshots = Snapshots.of(parse_snapshot("host", host) + parse_snapshot(name, web))
   expect snapshots.reach("host", 21).map(mount => "{mount.namespace}") == ["host", name]
+  expect snapshots.passed_over.is_empty()
 }
 
 test "a backup whose original is missing fails the load" {
   backup = each("web~", "web.~2~")
   io.remove("web")
   Fs.write_file(backup, busy_web)
-  expect load() fails error and "{error}".contains(backup)
+  expect load() fails NoOriginal(error)
+    and error.backup == backup
+    and "{error}" == "backup \"{backup}\" has no original in the folder"
+}
+
+test "backups beside their original are passed over, as is a hidden name that has none" {
+  for name in ["web~", "web.~2~", ".gone~"] { Fs.write_file(name, busy_web) }
+  expect reach_of_21() == usual_reach
+  expect load().passed_over == [".gone~", "web.~2~", "web~"]
+}
+
+test "a backup's original is its name without a numbered ending, or else without its tildes" {
+  (backup, original) = each(
+    ("db~~~", "db"),
+    ("db.~0~", "db"),
+    ("db.~012345678901234567890123~", "db"),
+    ("db.~~", "db."),
+    ("db~2~", "db~2"),
+    ("db.2~", "db.2"),
+    ("db.~2~~", "db.~2"),
+    ("db.~2a~", "db.~2a"),
+    ("db.~+2~", "db.~+2"),
+    ("db..~2~", "db."),
+    ("~db~", "~db"),
+  )
+
+  // No other part of the name will do.
+  for size in 1..backup.size {
+    part = backup[..size]
+    if part != original and not part.ends_with("~") { Fs.write_file(part, "1 - / - - idle") }
+  }
+
+  Fs.write_file(backup, busy_web)
+  expect load() fails NoOriginal(error) and error.backup == backup
+  Fs.write_file(original, "1 - / - - idle")
+  expect load().passed_over == [backup]
+}
+
+test "a backup's original may be another backup" {
+  (backup, original) = each(("web~.~2~", "web~"), ("web.~1~.~2~", "web.~1~"))
+  Fs.write_file(backup, busy_web)
+  expect load() fails NoOriginal(error) and error.backup == backup
+  Fs.write_file(original, busy_web)
+  expect reach_of_21() == usual_reach
+}
+
+test "a name that's all tildes, or a subfolder, is a backup like any other" {
+  name = each("~", "~~", "old~")
+  Fs.write_file("{name}/web", web)
+  expect load() fails NoOriginal(error) and error.backup == name
+}
+
+test "a load lists the names that it passed over" {
+  expect load().passed_over.is_empty()
+  Fs.write_file("web~", web)
+  Fs.write_file(".job", "61 - /mnt - 7 busy")
+  io.make_folders(".git")
+  expect load().passed_over == [".git", ".job", "web~"]
+  expect reach_of_21() == usual_reach
+}
+
+test "a name that's passed over and isn't UTF-8 is ordered by its own bytes" {
+  stray = system.decode_file_name(['.', 0x80])
+  for name in [".é", stray[..], ".Z"] { Fs.write_file(name, "") }
+  expect load().passed_over == [".Z", stray, ".é"]
 }
