@@ -35,6 +35,7 @@ fn main() {
 | `snapshots.reach(namespace, id)` | The copies, starting with that mount | `Refusal`, `UnknownMount` |
 | `snapshots.plan(names)` | The steps that unmount those mounts' trees | `Refusal`, `UnknownMount` |
 | `snapshots.get(namespace, id)` | One mount, or none | |
+| `snapshots.namespaces()` | The namespaces, once each, in byte order | |
 | `snapshots.passed_over` | The names that the load passed over, in byte order | |
 | `parse_snapshot(namespace, contents)` | One file's mounts | `BadLine`, `NoMounts` |
 | `parse_line(namespace, line_number, line)` | One mount | `BadLine` |
@@ -103,7 +104,11 @@ skipped. Lines end in LF or CR LF, and mustn't begin with a byte order mark.
 
 **A namespace with no file, or a file that's cut short after one of its mounts, can hide a busy
 copy.** The load can't tell, and you may get a reach where a refusal was due. So check that every
-capture finished, and that none was saved under a name that's passed over.
+capture finished, and that `snapshots.namespaces()` has every namespace that you expect.
+
+With a handle from `grants.readable_files`, **a granted name that the folder doesn't list isn't
+loaded**, and that's no error. Nor does the load see a file that wasn't granted, so it isn't in
+`passed_over`. If you grant `wbe` for `web`, only `snapshots.namespaces()` shows that it's missing.
 
 Loading two million mounts takes about 2 seconds and 1.3 GB. A reach then takes time in
 proportion to the copies and children that it finds. A plan looks at every mount, however few you
@@ -158,6 +163,7 @@ Of reading the snapshots:
   original, or if the snapshot that it names has one of the faults above. It sets no limit of its
   own on a file's size.
 - None of these four calls panics, and all but `Snapshots.load` are proved to end.
+- `snapshots.namespaces()` has just the namespaces of the mounts, once each, in byte order.
 
 The compiler also checks that `Snapshots.load` can only read files, and never change them.
 

@@ -204,6 +204,24 @@ pub fn Snapshots.get(self, namespace: Str, id: u64) -> read Mount? {
   @mounts.get(try @mounts.find((copy namespace, id)))
 }
 
+// Returns the namespaces that have a mount, once each and in byte order.
+pub fn Snapshots.namespaces(self) -> List<Text> {
+  claim every name: Text { result.has(name) == @has_namespace(name) }
+  claim result.all_distinct(name => name) and are_in_byte_order(result)
+
+  var names = Set<Text>()
+  ids = @mounts.by_id.ids()
+  for at, id in ids {
+    invariant every name in names { @has_namespace(name) }
+    invariant every done in ids[..at] { names.has(@mounts.at(done).namespace) }
+
+    prove @holds(@mounts.at(id))
+    names.add(@mounts.at(id).namespace)
+  }
+
+  in_byte_order(names.keys())
+}
+
 // Sorts by a file name's own bytes, since the text of one that isn't UTF-8 would sort differently.
 fn in_byte_order(names: [Text]) -> List<Text> {
   claim is_permutation(result, names) and are_in_byte_order(result)

@@ -16,6 +16,14 @@ test "an id names a different mount in each namespace" {
 
 test "an empty list of mounts is accepted" { expect Snapshots.of([]).get("host", 1) is none }
 
+test "namespaces are listed once each, by their own bytes" {
+  stray = system.decode_file_name([0x80])
+  names: List<Text> = ["web", "é", "", stray, "Z", "web", ".job", "é"]
+  mounts = List.filled_by(names.size, at => parse_snapshot(names[at], "{at} - / - - idle")[0])
+  expect Snapshots.of(mounts).namespaces() == ["", ".job", "Z", "web", stray, "é"]
+  expect Snapshots.of([]).namespaces().is_empty()
+}
+
 test "an id can't be used twice in one namespace" {
   expect snapshots_of([("web", "1 - / - - idle\n1 - /a - - busy")]) fails BadLine {
     namespace: "web",

@@ -29,6 +29,11 @@ test "a file is a snapshot whatever else its name is" {
     and blocker.mount.namespace == name
 }
 
+test "a granted name that the folder doesn't list isn't a namespace" {
+  snapshots = Snapshots.load(grants.readable_files(".", ["host", "wbe"], 1000))
+  expect snapshots.namespaces() == ["host"] and snapshots.passed_over.is_empty()
+}
+
 test "an empty folder has no mounts" {
   Fs.files.clear()
   expect load().reach("host", 2) fails UnknownMount(_)

@@ -172,6 +172,7 @@ test "a load lists the names that it passed over" {
   Fs.write_file(".job", "61 - /mnt - 7 busy")
   io.make_folders(".git")
   expect load().passed_over == [".git", ".job", "web~"]
+  expect load().namespaces() == ["host", "web"]
   expect reach_of_21() == usual_reach
 }
 
