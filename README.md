@@ -110,6 +110,11 @@ With a handle from `grants.readable_files`, **a granted name that the folder doe
 loaded**, and that's no error. Nor does the load see a file that wasn't granted, so it isn't in
 `passed_over`. If you grant `wbe` for `web`, only `snapshots.namespaces()` shows that it's missing.
 
+**A load can mix two folders** if you load through a link, such as `current`, that's switched
+between them. It opens each file by its path, so some may come from each, and you may get a reach
+though each folder alone gives a refusal. The load can't be sure of noticing. So resolve the link
+first, as `realpath` does, and load the folder that it leads to.
+
 Loading two million mounts takes about 2 seconds and 1.3 GB. A reach then takes time in
 proportion to the copies and children that it finds. A plan looks at every mount, however few you
 name. With two million loaded, a small one takes about 0.3 seconds, and one that removes them all
