@@ -65,6 +65,12 @@ grep -q "there is no mount 99 in namespace web" "$work/logged"
 run 2 --plan demo/snapshots host 21 web
 run 2 --plan demo/snapshots host x
 
+# An error about the folder names it as it was given.
+run 1 nosuch host 21
+diff - "$work/logged" <<'END'
+error: "nosuch": no such file or folder
+END
+
 # A capture that failed mustn't hide the busy copy in web.
 mkdir "$work/failed"
 cp demo/snapshots/host "$work/failed"
