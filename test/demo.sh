@@ -71,6 +71,26 @@ diff - "$work/logged" <<'END'
 error: "nosuch": no such file or folder
 END
 
+# Takes the path that the error has to name and then the folder, and tries both commands.
+blames() {
+  for option in "" --plan; do
+    run 1 $option "$2" host 21
+    grep -qF "error: \"$1\": " "$work/logged" || { cat "$work/logged"; exit 1; }
+    [ ! -s "$work/printed" ]
+  done
+}
+
+# That goes for anything that can't be listed, while an error about an entry names the entry.
+mkdir -p "$work/wrong/entry"
+mkfifo "$work/pipe"
+ln -s nothing "$work/dangling"
+ln -s loop "$work/loop"
+for folder in no/such/ "" demo/snapshots/host demo/snapshots/host/x "$work/pipe" "$work/dangling" \
+  "$work/loop"; do
+  blames "$folder" "$folder"
+done
+blames entry "$work/wrong"
+
 # A capture that failed mustn't hide the busy copy in web.
 mkdir "$work/failed"
 cp demo/snapshots/host "$work/failed"
