@@ -1,6 +1,7 @@
 // Prints what one unmount would remove, or a plan for whole trees, or why it would be refused.
 
 import grants
+import io
 import unmount { MountName, Refusal, Snapshots }
 
 fn main() -> u8 {
@@ -36,7 +37,11 @@ fn print_plan(folder: Setting, pairs: [Text]) -> u8 {
 }
 
 fn load(folder: Setting) -> Snapshots {
-  snapshots = Snapshots.load(grants.readable("{folder}"))
+  snapshots = Snapshots.load(grants.readable("{folder}")) catch io.Error(error) {
+    // A handle calls its own folder ".", which would mean the current one to the user.
+    fail if error.path == "." { io.Error { ..error, path: "{folder}" } } else { error }
+  }
+
   for name in snapshots.passed_over { Log.line("passed over {name}") }
   snapshots
 }
