@@ -30,8 +30,8 @@ pub fn Snapshots.plan(self, names: [MountName]) -> Plan fails UnknownMount | Ref
   claim (fails UnknownMount(_)) == any name in names { @get(name.0, name.1) is none }
   claim if fails UnknownMount(error) { @is_first_unknown(names, error) }
 
-  // Each step unmounts a wanted mount, and removes just the copies that are left of its reach. None
-  // of those is busy or still covered.
+  // Each step unmounts a wanted mount that isn't still buried, and removes just the copies that are
+  // left of its reach. None of those is busy or still covered.
   claim if succeeds { @can_follow(names, result.steps) }
 
   // Of the wanted mounts that could go, it takes the highest id in the first namespace.
@@ -208,7 +208,7 @@ fn Snapshots.take_steps(self, wanted: Set<Id<Mount>>, edit gone: Set<Id<Mount>>)
       @mounts.by_id.size(),
     )
     if gone.has(turn.mount) { continue }
-    proof ready_could_go(self, steps, gone, waits, turn.mount)
+    proof ready_has_clear_reach(self, steps, gone, waits, turn.mount)
     prove @is_turn(turn)
     prove every it in queue.items() { not goes_before(it, turn) }
     prove every id: Id<Mount> {
@@ -216,7 +216,7 @@ fn Snapshots.take_steps(self, wanted: Set<Id<Mount>>, edit gone: Set<Id<Mount>>)
         not has_priority(mount, @mounts.at(turn.mount))
       }
     } by {
-      ready_could_go(self, steps, gone, waits, id)
+      ready_has_clear_reach(self, steps, gone, waits, id)
     }
 
     spec earlier = steps
@@ -230,7 +230,7 @@ fn Snapshots.take_steps(self, wanted: Set<Id<Mount>>, edit gone: Set<Id<Mount>>)
   prove every id: Id<Mount> {
     if @mounts.has(id) and wanted.has(id) { not @could_go(steps, @mounts.at(id)) }
   } by {
-    ready_could_go(self, steps, gone, waits, id)
+    ready_has_clear_reach(self, steps, gone, waits, id)
   }
 
   steps

@@ -144,8 +144,8 @@ proof fn free_is_clear(
   claim snapshots.is_free(waits.children, id) == snapshots.is_clear(steps, snapshots.mounts.at(id))
 }
 
-// The mounts that are ready and not yet gone are just the ones that could go next.
-proof fn ready_could_go(
+// The mounts that are ready and not yet gone are just the ones whose reach is clear.
+proof fn ready_has_clear_reach(
   snapshots: Snapshots,
   steps: [Step],
   gone: Set<Id<Mount>>,
@@ -154,7 +154,7 @@ proof fn ready_could_go(
 ) {
   require snapshots.are_removed(steps, gone) and snapshots.are_waits_after(gone, waits)
   require snapshots.mounts.has(id)
-  claim snapshots.could_go(steps, snapshots.mounts.at(id))
+  claim snapshots.has_clear_reach(steps, snapshots.mounts.at(id))
     == (waits.ready.has(id) and not gone.has(id))
 
   from = snapshots.mounts.at(id)
@@ -169,7 +169,7 @@ proof fn ready_could_go(
   }
 
   if waits.ready.has(id) { reach_stays_inside(snapshots, waits.ready, from) }
-  if snapshots.could_go(steps, from) { free_reach_is_ready(snapshots, waits, from, id) }
+  if snapshots.has_clear_reach(steps, from) { free_reach_is_ready(snapshots, waits, from, id) }
 }
 
 // No order of steps removes more than one that has run out, since a step never blocks another.

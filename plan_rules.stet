@@ -39,8 +39,39 @@ spec fn Snapshots.is_clear(self, earlier: [Step], mount: Mount) -> Bool {
   }
 }
 
-// True if the earlier steps left the mount, and its reach among what they left wouldn't be refused.
+// True if the two name the same parent in the same snapshot, and the lower one's mount point begins
+// with the upper one's and then a slash.
+spec fn lies_over(upper: Mount, lower: Mount) -> Bool {
+  upper.namespace == lower.namespace
+    and upper.parent is not none
+    and upper.parent == lower.parent
+    and lower.mount_point.starts_with(upper.mount_point + ['/'])
+}
+
+// True if the burier lies over the mount, or over one that it's under at any depth.
+spec fn Snapshots.buries(self, burier: Mount, mount: Mount) -> Bool {
+  any depth: Steps { @buries_within(burier, mount, depth.count) }
+}
+
+spec fn Snapshots.buries_within(self, burier: Mount, mount: Mount, depth: Int) -> Bool {
+  if @holds(burier) and @holds(mount) and lies_over(burier, mount) { return true }
+  depth > 0 and any parent: Mount {
+    @buries_within(burier, parent, depth - 1) and @covers(mount, parent)
+  }
+}
+
+// True if a mount that the earlier steps left buries this one.
+spec fn Snapshots.is_buried(self, earlier: [Step], mount: Mount) -> Bool {
+  any burier: Mount { @buries(burier, mount) and not is_removed(earlier, burier) }
+}
+
+// True if the mount could get the next step, were it wanted.
 spec fn Snapshots.could_go(self, earlier: [Step], mount: Mount) -> Bool {
+  @has_clear_reach(earlier, mount) and not @is_buried(earlier, mount)
+}
+
+// True if the earlier steps left the mount, and its reach among what they left wouldn't be refused.
+spec fn Snapshots.has_clear_reach(self, earlier: [Step], mount: Mount) -> Bool {
   not is_removed(earlier, mount) and every other: Mount {
     if @leads_to(mount, other) and not is_removed(earlier, other) { @is_clear(earlier, other) }
   }

@@ -9,6 +9,19 @@ type Namespace = host | web
 type SmallId = u8 where it <= 7
 type SmallGroup = u8 where 1 <= it <= 4
 
+// In byte order, /m- comes between /m and the mount points below it.
+table Point | path: Str {
+  m         | "/m"
+  m_a       | "/m/a"
+  m_a_b     | "/m/a/b"
+  m_b       | "/m/b"
+  m_dash    | "/m-"
+  m_slash   | "/m/"
+  ma        | "/ma"
+  root      | "/"
+  slash_m   | "//m"
+}
+
 data Line {
   namespace: Namespace,
   id: SmallId,
@@ -16,6 +29,7 @@ data Line {
   group: SmallGroup?,
   master: SmallGroup?,
   is_busy: Bool,
+  point: Point = :m,
 }
 
 type Lines = List<Line> where it.size <= 12
@@ -26,7 +40,7 @@ fn dash_or(number: u8?) -> Text {
 
 fn Line.written(self) -> Text {
   state = if @is_busy { "busy" } else { "idle" }
-  "{@id} {dash_or(@parent)} /m {dash_or(@group)} {dash_or(@master)} {state}"
+  "{@id} {dash_or(@parent)} {@point.path} {dash_or(@group)} {dash_or(@master)} {state}"
 }
 
 fn Line.name(self) -> Text { "{@namespace.name}:{@id}" }
@@ -194,8 +208,16 @@ fn is_in_use(lines: [Line], line: Line) -> Bool {
   line.is_busy or lines.any(child => is_child(child, line))
 }
 
+fn buries(lines: [Line], burier: Line, line: Line) -> Bool {
+  if line.parent is none or burier.namespace != line.namespace { return false }
+  (burier.parent == line.parent and line.point.path.starts_with("{burier.point.path}/"))
+    or lines.any(parent => is_child(line, parent) and buries(lines, burier, parent))
+}
+
+fn is_buried(left: [Line], line: Line) -> Bool { left.any(burier => buries(left, burier, line)) }
+
 fn could_go(left: [Line], line: Line) -> Bool {
-  not model_reach(left, line).any(other => is_in_use(left, other))
+  not is_buried(left, line) and not model_reach(left, line).any(other => is_in_use(left, other))
 }
 
 // Writes a step or a blocker, whose other mounts can be in any order.
@@ -308,4 +330,25 @@ test "plans of tangled trees agree with the model" {
   }
 
   expect_same_plans(lines, ids[..3])
+}
+
+// Generated mounts seldom share a parent. Here most do, and it may be one that no snapshot shows.
+// Some have copies, so that a buried mount can go before the one that buries it.
+test "plans of crowded trees agree with the model" {
+  var rng = random.new(u64(each(0..600)))
+  var lines = List<Line>(), ids = List.filled_by(8, id => SmallId(id))
+  rng.shuffle(edit ids)
+  for at in 1..ids.size {
+    lines.push(Line {
+      namespace: if rng.below(6) == 0 { :web } else { :host },
+      id: ids[at],
+      parent: ids[rng.below(min(at, 3))],
+      group: SmallGroup.of(rng.below(9)),
+      master: SmallGroup.of(rng.below(12)),
+      is_busy: false,
+      point: Point.all[min(rng.below(Point.all.size), rng.below(Point.all.size))],
+    })
+  }
+
+  expect_same_plans(keep_valid(lines), ids[..4])
 }
