@@ -171,3 +171,22 @@ test "a child that's gone doesn't cover its parent" {
   gone.add(snapshots.id_of("web", 3))
   expect snapshots.blocker_at(parent, gone) is none
 }
+
+test "a mount is linked to the nearest sibling over it, and chained to those at its own place" {
+  snapshots = snapshots_of([
+    ("host", "1 9 /a/b/c - - idle\n2 9 /a/b - - idle\n3 9 /a-b - - idle\n4 9 /a - - idle"),
+    ("host", "6 9 /a/b - - idle\n5 9 /a/d - - idle\n7 8 /a/b - - idle\n8 - /a - - idle"),
+    ("web", "1 9 /a/b/c/d - - idle\n2 - /a - - idle\n3 - /a/b - - idle"),
+  ])
+
+  ids = snapshots.mounts.by_id.ids()
+  overlaps = snapshots.overlaps_among(ids)
+  expect links_in(snapshots, overlaps.over) == ["1 to 6", "2 to 4", "6 to 4", "5 to 4"]
+  expect links_in(snapshots, overlaps.chain) == ["1 to 6", "2 to 4", "6 to 2", "5 to 4"]
+}
+
+fn links_in(snapshots: Snapshots, links: Groups<Mount, Mount>) -> List<Text> {
+  snapshots.mounts.by_id.ids().filter_map(id => {
+    "{snapshots.mounts.at(id).id} to {snapshots.mounts.at(try links.owner_of(id)).id}"
+  })
+}
