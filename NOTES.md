@@ -1,7 +1,9 @@
 # Notes
 
 ## Open questions about the spec
-None.
+- Should a mount at `/` bury its siblings? Mount points are compared byte for byte, as the ticket
+  says, so it only buries one that begins with `//`. Nor does a mount bury a sibling with the same
+  mount point. In both cases a step's path may still lead to another mount.
 
 ## Rules that must always hold
 1. The reach includes the mount that I asked about.
@@ -15,11 +17,11 @@ None.
    in the folder is changed.
 7. Valid snapshots are accepted, and every error is true of the snapshot or the line that it names.
 8. I never get an answer from a folder in which a snapshot has no mounts.
-9. If I follow a plan in order, no step removes a copy that's busy or still covered, and each
-   removes just what it says.
+9. If I follow a plan in order, no step is for a mount that's still buried, none removes a copy
+   that's busy or still covered, and each removes just what it says.
 10. A plan removes every affected mount once, and no other mount.
-11. I'm refused a plan only if no order of steps would work, and the refusal names at least one busy
-    or covered mount.
+11. I'm refused a plan only if no order of steps would work, and the refusal names at least one busy,
+    covered or buried mount.
 12. An entry whose name begins with `.` or ends with `~`, such as an editor's backup or swap file,
     is never read, and never changes an answer. It only fails a load if it's a backup whose original
     the folder doesn't list.
@@ -37,13 +39,17 @@ None.
   mounts are those, and every copy that a chain leads to from one. The order of my list, repeats and
   overlapping trees make no difference to a plan or a refusal.
 - A step unmounts a wanted mount that's still there, and removes its reach among the mounts that are
-  left. It's only taken if that reach wouldn't be refused. Of the mounts that could go next, it's
-  the highest id in the namespace whose name is first in byte order.
+  left. It's only taken if that reach wouldn't be refused, and no mount that's left buries the one
+  that it unmounts. Of the mounts that could go next, it's the highest id in the namespace whose
+  name is first in byte order.
+- Mounts that name the same parent can bury each other even if the snapshot doesn't show it.
 - If my list has an unknown mount, the error names the first one, and comes before any refusal.
 - A refused plan gives no steps. It names each affected mount that's busy or has a child that isn't
   affected, with just those children. If there's none, it names each affected mount that's still
-  covered after every possible step, with the children that it still has.
-- A plan or a refusal for 100,000 mounts takes a few seconds at most, however they're arranged.
+  covered after every possible step, with the children that it still has, and each wanted mount
+  that's left and still buried. Only that second kind of refusal says that a mount is buried.
+- A plan or a refusal for 100,000 mounts takes a few seconds at most, however they're arranged or
+  buried.
 - A parent or a master group that no snapshot shows is accepted. So a mistyped parent covers
   nothing, and a chain stops at a group whose members are all in namespaces that have no file.
 - A snapshot needs no closing line, and nothing checks that the files were taken at the same moment.

@@ -41,7 +41,8 @@ fn main() {
 | `parse_line(namespace, line_number, line)` | One mount | `BadLine` |
 
 The last two, `Mount`, `BadLine` and `NoMounts` are in the module `local/unmount/snapshot`. A
-`Refusal` has `blockers`, each with its `mount` and the mounts that it's `covered_by`.
+`Refusal` has `blockers`, each with its `mount`, the mounts that it's `covered_by`, and in a plan
+the one that it's `buried_by`, or none. That one is shared, so it's a `Frozen<Mount>`.
 
 To try the demo:
 
@@ -69,10 +70,19 @@ with it. The demo prints the same plan:
       also mount 61 at /mnt/source in namespace backup
       also mount 62 at /mnt/mirror in namespace backup
 
+One mount *buries* another if they name the same parent in the same snapshot, and the other's mount
+point begins with its own and then `/`, byte for byte. It also buries the other's children, to any
+depth. A `-` names no parent. So a mount at /srv buries its sibling at /srv/data, whose path now
+leads somewhere else. A mount gets no step while a mount that's left buries it, though it can still
+go as another step's copy. **A reach takes no account of burying,** so ask for a plan before you
+unmount by a path.
+
 If no order of steps would remove all the wanted mounts, you get a `Refusal` and no steps. It names
 each affected mount that's busy or has a child that isn't affected, and lists just those children.
-If there's none, the affected mounts are in each other's way, and it names those that are still
-covered after every possible step.
+If there's none, it names the affected mounts that are still covered after every possible step, and
+each wanted mount that's left and still buried, with one mount that still buries it:
+
+    mount 25 at /srv/data in namespace host is buried by mount 22 at /srv
 
 ## Snapshots
 Each file in the folder is one namespace, and gives it its name. But a load passes over any file,

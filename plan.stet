@@ -172,7 +172,8 @@ fn Snapshots.wanted_by(self, names: [MountName]) -> Set<Id<Mount>> fails Unknown
 }
 
 // Takes steps until no wanted mount can go, and adds what they remove to `gone`. A step never puts
-// anything in the way of another, so a mount that could go can wait in the queue for its turn.
+// anything in the way of another, so a mount that could go can wait in the queue for its turn. One
+// that's buried when its turn comes is queued again once it no longer is.
 fn Snapshots.take_steps(self, wanted: Set<Id<Mount>>, edit gone: Set<Id<Mount>>) -> List<Step> {
   proved require gone.is_empty()
   claim never panics
@@ -185,6 +186,7 @@ fn Snapshots.take_steps(self, wanted: Set<Id<Mount>>, edit gone: Set<Id<Mount>>)
   }
 
   var waits = Waits { children: @children, peers: @peers, slaves: @slaves }
+  var burials = @burials()
   var queue = Heap<Turn>(), steps = List<Step>()
   @enqueue(edit queue, wanted, @release(edit waits, @mounts.by_id.ids()))
   while queue.pop(goes_before) is some(turn) {
@@ -207,7 +209,7 @@ fn Snapshots.take_steps(self, wanted: Set<Id<Mount>>, edit gone: Set<Id<Mount>>)
       0,
       @mounts.by_id.size(),
     )
-    if gone.has(turn.mount) { continue }
+    if gone.has(turn.mount) or burials.has(turn.mount) { continue }
     proof ready_has_clear_reach(self, steps, gone, waits, turn.mount)
     prove @is_turn(turn)
     prove every it in queue.items() { not goes_before(it, turn) }
@@ -224,6 +226,8 @@ fn Snapshots.take_steps(self, wanted: Set<Id<Mount>>, edit gone: Set<Id<Mount>>)
     proof reach_stays_inside(self, waits.ready, @mounts.at(turn.mount))
     copies = @add_step(edit steps, edit gone, turn.mount)
     proof one_more_in_order(self, wanted, earlier, steps[steps.size - 1])
+    unburied = @unbury(edit burials, gone, copies)
+    @enqueue(edit queue, wanted, unburied.filter(id => waits.ready.has(id)))
     @enqueue(edit queue, wanted, @note_removal(edit waits, copies))
   }
 
@@ -351,14 +355,19 @@ fn Snapshots.refuse_plan(
   prove every mount: Mount { @is_in(affected, mount) == @is_affected(names, mount) }
 
   // The causes are what would be in the way even if every affected mount could be removed.
-  causes = @blockers_among(affected, affected)
+  causes = @blockers_among(affected, affected, Map())
   prove @names_causes(names, causes)
   if not causes.blockers.is_empty() { return causes }
-  @blockers_among(affected, gone)
+  @blockers_among(affected, gone, @buriers_of(wanted, gone))
 }
 
 // These are in the order of the snapshots, which doesn't depend on the order of the caller's list.
-fn Snapshots.blockers_among(self, suspects: Set<Id<Mount>>, gone: Set<Id<Mount>>) -> Refusal {
+fn Snapshots.blockers_among(
+  self,
+  suspects: Set<Id<Mount>>,
+  gone: Set<Id<Mount>>,
+  buriers: Map<Id<Mount>, Frozen<Mount>>,
+) -> Refusal {
   claim @blames(result, mount => @is_in(suspects, mount), child => @is_in(gone, child))
   claim result.blockers.all_distinct(blocker => blocker.mount)
 
@@ -378,7 +387,13 @@ fn Snapshots.blockers_among(self, suspects: Set<Id<Mount>>, gone: Set<Id<Mount>>
       }
     }
 
-    if suspects.has(id) and @blocker_at(id, gone) is some(blocker) { blockers.push(blocker) }
+    if not suspects.has(id) { continue }
+    buried_by = buriers.get(id)
+    if @blocker_at(id, gone) is some(blocker) {
+      blockers.push(Blocker { ..blocker, buried_by })
+    } else if buried_by is not none {
+      blockers.push(Blocker { mount: @mounts.at(id), covered_by: [], buried_by })
+    }
   }
 
   Refusal { blockers }

@@ -2,14 +2,25 @@
 
 part of unmount
 
-// A copy that can't be unmounted, because `mount.is_busy`, or it has child mounts, or both.
-pub data Blocker { mount: Mount, covered_by: List<Mount> }
+// A copy that can't be unmounted, because `mount.is_busy`, or it has child mounts, or it's buried,
+// or for more than one of those reasons.
+pub data Blocker {
+  mount: Mount,
+  covered_by: List<Mount>,
+  // Only a plan's refusal sets this. It's shared, since one mount may bury any number of others.
+  buried_by: Frozen<Mount>? = none,
+}
 
 Blocker is Shown {
   fn text(self) -> Text {
-    if @covered_by.is_empty() { return "{@mount} is busy" }
-    reason = if @mount.is_busy { "busy, and covered" } else { "covered" }
-    "{@mount} is {reason} by {@covered_by.map(child => "{child.label()}").join(", ")}"
+    var reasons = List<Text>()
+    if @mount.is_busy { reasons.push("busy") }
+    if not @covered_by.is_empty() {
+      reasons.push("covered by {@covered_by.map(child => "{child.label()}").join(", ")}")
+    }
+
+    if @buried_by is some(burier) { reasons.push("buried by {burier.value.label()}") }
+    "{@mount} is {reasons.join(", and ")}"
   }
 }
 

@@ -3,7 +3,7 @@
 
 pub module
 
-part folder, reach, refusal, lemmas, plan, plan_rules, waits, plan_lemmas, overlaps
+part folder, reach, refusal, lemmas, plan, plan_rules, waits, plan_lemmas, overlaps, burials
 
 import grants
 import idmap { Groups, Id, IdMap, NamedIdMap }

@@ -56,3 +56,54 @@ test "a buried mount can go as another step's copy" {
       also mount 25 at /srv/data in namespace host
     """
 }
+
+test "a caller can tell buried from covered" {
+  snapshots = snapshots_of("{host}\n26 25 /srv/data/x - - idle")
+  expect snapshots.plan([("host", 25)]) fails Refusal(refusal)
+    and refusal.blockers is [parent, child]
+    and parent.covered_by.map(mount => mount.id) == [26]
+    and parent.buried_by?.id == 22
+    and child.covered_by.is_empty()
+    and child.buried_by?.id == 22
+}
+
+test "a parent that no snapshot shows still makes siblings, but a dash doesn't" {
+  expect answer_for("1 9 /a - - idle\n2 9 /a/b - - idle", [1, 2]) == "1, 2"
+  expect answer_for("1 - /a - - idle\n2 - /a/b - - idle", [1, 2]) == "2, 1"
+}
+
+test "mount points are compared byte for byte, once their escapes are undone" {
+  (upper, lower, order) = each(
+    ("/a", "/a", "2, 1"),
+    ("/", "/a", "2, 1"),
+    ("/a/", "/a/b", "2, 1"),
+    ("/A", "/a/b", "2, 1"),
+    ("/\\376", "/\\377/b", "2, 1"),
+    ("/", "//a", "1, 2"),
+    ("/a", "/a/", "1, 2"),
+    ("/a", "/a/../b", "1, 2"),
+    ("/\\141", "/a\\057b", "1, 2"),
+  )
+
+  expect answer_for("1 9 {upper} - - idle\n2 9 {lower} - - idle", [1, 2]) == order
+}
+
+test "a mount stays buried until the last that buries it has gone" {
+  lines =
+    "1 9 /a - - idle\n2 9 /a - - idle\n3 9 /a/b - 7 idle\n4 9 /a/b/c - - idle\n5 - /x 7 - idle"
+  expect answer_for(lines, [1, 2, 4, 5]) == "5, 2, 1, 4"
+  expect answer_for(lines, [2, 4, 5])
+    == "mount 4 at /a/b/c in namespace host is buried by mount 1 at /a"
+}
+
+test "a refusal doesn't call a mount buried if it isn't wanted, or if it went as a copy" {
+  lines = """
+    1 9 /a     - - busy
+    2 9 /a/b   - 7 idle
+    3 - /x     7 - idle
+    4 9 /a/c   8 - idle
+    5 9 /a/d   8 - idle
+    """
+  expect answer_for(lines, [2, 3, 4])
+    == "mount 4 at /a/c in namespace host is buried by mount 1 at /a"
+}

@@ -126,6 +126,7 @@ fn expect_same_answers(lines: [Line]) {
       expect refusal.blockers.map(blocker => name_of(blocker.mount)).sorted()
         == in_use.map(line => line.name()).sorted()
       for blocker in refusal.blockers {
+        expect blocker.buried_by is none
         children = lines.filter(child => in_use.any(parent => {
           parent.name() == name_of(blocker.mount) and is_child(child, parent)
         }))
@@ -223,10 +224,15 @@ fn could_go(left: [Line], line: Line) -> Bool {
 // Writes a step or a blocker, whose other mounts can be in any order.
 fn entry(first: Str, others: [Text]) -> Text { "{first} ({others.sorted().join(" ")})" }
 
-// The mounts that are busy, or are covered by one of `covering`.
-fn model_blockers(mounts: [Line], covering: [Line]) -> List<Text> {
-  mounts.filter(line => is_in_use(covering, line)).map(line => {
-    entry(line.name(), covering.filter(child => is_child(child, line)).map(child => child.name()))
+fn blocker_entry(name: Str, children: [Text], is_buried: Bool) -> Text {
+  entry(name, children) + if is_buried { " buried" } else { "" }
+}
+
+// The mounts that are busy, are covered by one of `covering`, or are among `buried`.
+fn model_blockers(mounts: [Line], covering: [Line], buried: [Line]) -> List<Text> {
+  mounts.filter(line => is_in_use(covering, line) or buried.has(line)).map(line => {
+    children = covering.filter(child => is_child(child, line))
+    blocker_entry(line.name(), children.map(child => child.name()), buried.has(line))
   })
 }
 
@@ -237,8 +243,8 @@ fn model_wanted(lines: [Line], named: [Line]) -> List<Line> {
   lines.filter(line => named.has(line) or below.has(line))
 }
 
-fn model_plan(lines: [Line], named: [Line]) -> Answer {
-  wanted = model_wanted(lines, named)
+// Takes every possible step, and returns those and the lines that they leave.
+fn model_steps(lines: [Line], wanted: [Line]) -> (List<Text>, List<Line>) {
   var left = copy lines, steps = List<Text>()
   loop {
     candidates = left.filter(line => wanted.has(line) and could_go(left, line))
@@ -248,12 +254,19 @@ fn model_plan(lines: [Line], named: [Line]) -> Answer {
     left.retain(line => not copies.has(line))
   }
 
+  (steps, left)
+}
+
+fn model_plan(lines: [Line], named: [Line]) -> Answer {
+  wanted = model_wanted(lines, named)
+  (steps, left) = model_steps(lines, wanted)
   if not left.any(line => wanted.has(line)) { return :planned(steps) }
   reached = wanted.flat_map(line => model_reach(lines, line))
   affected = lines.filter(line => reached.has(line))
-  causes = model_blockers(affected, lines.filter(line => not affected.has(line)))
+  causes = model_blockers(affected, lines.filter(line => not affected.has(line)), [])
   if not causes.is_empty() { return :refused(causes.sorted()) }
-  :refused(model_blockers(affected.filter(line => left.has(line)), left).sorted())
+  buried = left.filter(line => wanted.has(line) and is_buried(left, line))
+  :refused(model_blockers(affected.filter(line => left.has(line)), left, buried).sorted())
 }
 
 // Tries every order of steps, and not just the one that a plan takes.
@@ -278,7 +291,10 @@ fn names_of(named: [Line]) -> List<(Text, u64)> {
 
 fn real_plan(snapshots: Snapshots, named: [Line]) -> Answer {
   plan = snapshots.plan(names_of(named)) catch Refusal(refusal) {
-    blockers = refusal.blockers.map(it => entry(name_of(it.mount), it.covered_by.map(name_of)))
+    blockers = refusal.blockers.map(it => {
+      blocker_entry(name_of(it.mount), it.covered_by.map(name_of), it.buried_by is not none)
+    })
+
     return :refused(blockers.sorted())
   }
 
@@ -289,6 +305,17 @@ fn text_of_plan(snapshots: Snapshots, named: [Line]) -> Text {
   "{snapshots.plan(names_of(named))}" catch Refusal(refusal) { "{refusal}" }
 }
 
+// A refusal may name any mount that still buries another.
+fn expect_true_buriers(lines: [Line], named: [Line], refusal: Refusal) {
+  (_, left) = model_steps(lines, model_wanted(lines, named))
+  for blocker in refusal.blockers {
+    burier = blocker.buried_by else continue
+    expect left.first_where(line => line.name() == name_of(burier.value)) is some(upper)
+      and left.first_where(line => line.name() == name_of(blocker.mount)) is some(lower)
+      and buries(left, upper, lower)
+  }
+}
+
 fn expect_same_plan(lines: [Line], named: [Line]) {
   snapshots = build(lines)
   answer = real_plan(snapshots, named)
@@ -296,6 +323,9 @@ fn expect_same_plan(lines: [Line], named: [Line]) {
   expect text_of_plan(snapshots, named) == text_of_plan(snapshots, named.reversed() + named)
   if answer is :refused(blockers) {
     expect not blockers.is_empty() and not has_an_order(lines, model_wanted(lines, named))
+    _ = snapshots.plan(names_of(named)) catch Refusal(refusal) {
+      expect_true_buriers(lines, named, refusal)
+    }
   }
 }
 
