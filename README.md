@@ -128,7 +128,7 @@ first, as `realpath` does, and load the folder that it leads to.
 Loading two million mounts takes about 2 seconds and 1.3 GB. A reach then takes time in
 proportion to the copies and children that it finds. A plan looks at every mount, however few you
 name. With two million loaded, a small one takes about 0.3 seconds, and one that removes them all
-takes about 2.
+takes 2 to 4, since it sorts their mount points.
 
 ## What's proved
 The proofs are about what the snapshots say, and not about what Linux would do. A *propagation

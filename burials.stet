@@ -17,12 +17,38 @@ fn Burials.has(self, id: Id<Mount>) -> Bool {
   @over.owner_of(id) is not none or @children.owner_of(id) is not none
 }
 
-// Returns what's buried before any step is taken.
-fn Snapshots.burials(self) -> Burials {
-  ids = @mounts.by_id.ids()
-  Overlaps { over, chain } = @overlaps_among(ids)
+// Returns the mounts that have a bearing on whether a wanted one is buried, and perhaps some more.
+// Those are the wanted mounts, their ancestors, and any whose mount point is as long as one that
+// would lie over them. This spares a small plan from sorting every mount.
+fn Snapshots.bearing_on(self, wanted: Set<Id<Mount>>) -> List<Id<Mount>> {
+  lineage = @with_ancestors(wanted)
+  var sizes = Set<Int>()
+  for id in lineage {
+    for at, byte in @mounts.at(id).mount_point {
+      if byte == '/' { sizes.add(at) }
+    }
+  }
+
+  @mounts.by_id.ids().filter(id => lineage.has(id) or sizes.has(@mounts.at(id).mount_point.size))
+}
+
+fn Snapshots.with_ancestors(self, ids: Set<Id<Mount>>) -> Set<Id<Mount>> {
+  var found = ids.keys(), seen = copy ids
+  var next = 0
+  while next < found.size {
+    child = found[next]
+    next += 1
+    if @children.owner_of(child) is some(parent) and seen.add(parent) { found.push(parent) }
+  }
+
+  seen
+}
+
+// Returns what's buried before any step is taken. It's only right about the wanted mounts.
+fn Snapshots.burials_of(self, wanted: Set<Id<Mount>>) -> Burials {
+  Overlaps { over, chain } = @overlaps_among(@bearing_on(wanted))
   var children = copy @children
-  _ = @cascade(edit children, ids, id => over.owner_of(id) is not none)
+  _ = @cascade(edit children, @mounts.by_id.ids(), id => over.owner_of(id) is not none)
   Burials { over, chain, children }
 }
 
@@ -64,7 +90,7 @@ fn Snapshots.buriers_of(
   wanted: Set<Id<Mount>>,
   gone: Set<Id<Mount>>,
 ) -> Map<Id<Mount>, Frozen<Mount>> {
-  left = @mounts.by_id.ids().filter(id => not gone.has(id))
+  left = @bearing_on(wanted).filter(id => not gone.has(id))
   over = @overlaps_among(left).over
   var buriers = Map<Id<Mount>, Frozen<Mount>>()
   for id in left {

@@ -186,7 +186,7 @@ fn Snapshots.take_steps(self, wanted: Set<Id<Mount>>, edit gone: Set<Id<Mount>>)
   }
 
   var waits = Waits { children: @children, peers: @peers, slaves: @slaves }
-  var burials = @burials()
+  var burials = @burials_of(wanted)
   var queue = Heap<Turn>(), steps = List<Step>()
   @enqueue(edit queue, wanted, @release(edit waits, @mounts.by_id.ids()))
   while queue.pop(goes_before) is some(turn) {

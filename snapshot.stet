@@ -25,7 +25,12 @@ pub data Mount {
 } where parent != id
 
 // Names the mount within its namespace. A mount point with unusual characters is quoted.
-internal fn Mount.label(self) -> LogLine { "mount {@id} at {@mount_point.utf8_lossy()}" }
+//
+// A LogLine cuts a text at 1,000 bytes. A refusal may name one mount on every line, so this doesn't
+// read much further than that.
+internal fn Mount.label(self) -> LogLine {
+  "mount {@id} at {@mount_point.first_items(2000).utf8_lossy()}"
+}
 
 Mount is Shown {
   fn text(self) -> LogLine { "{@label()} in namespace {@namespace}" }
