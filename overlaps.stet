@@ -13,6 +13,46 @@ type Overlaps {
   chain: Groups<Mount, Mount> = Groups.new(),
 }
 
+spec fn Snapshots.is_over(self, upper: Id<Mount>, lower: Id<Mount>) -> Bool {
+  opaque
+  @mounts.get(upper) is some(a) and @mounts.get(lower) is some(b) and lies_over(a, b)
+}
+
+// True if the upper mount is anywhere further along the lower one's chain.
+spec fn Snapshots.is_up_chain(self, upper: Id<Mount>, lower: Id<Mount>) -> Bool {
+  opaque
+  a = @mounts.get(upper) else return false
+  b = @mounts.get(lower) else return false
+  lies_over(a, b)
+    or (a.parent is not none
+      and (a.namespace, a.parent, a.mount_point) == (b.namespace, b.parent, b.mount_point)
+      and a.id < b.id)
+}
+
+// True if the mount is linked to the nearest of `ids` that's above it, or to none if none is.
+spec fn Snapshots.is_linked(
+  self,
+  ids: [Id<Mount>],
+  link: Id<Mount>?,
+  is_above: fn(Id<Mount>) -> Bool,
+) -> Bool {
+  nearest = link else return every other in ids { not is_above(other) }
+  ids.has(nearest) and is_above(nearest) and every other in ids {
+    if is_above(other) { other == nearest or @is_up_chain(other, nearest) }
+  }
+}
+
+spec fn Snapshots.has_links(self, ids: [Id<Mount>], overlaps: Overlaps, id: Id<Mount>) -> Bool {
+  @is_linked(ids, overlaps.over.owner_of(id), other => @is_over(other, id))
+    and @is_linked(ids, overlaps.chain.owner_of(id), other => @is_up_chain(other, id))
+}
+
+spec fn Snapshots.are_overlaps(self, ids: [Id<Mount>], overlaps: Overlaps) -> Bool {
+  overlaps.over.joins(@mounts.by_id, @mounts.by_id)
+    and overlaps.chain.joins(@mounts.by_id, @mounts.by_id)
+    and every id in ids { @mounts.has(id) and @has_links(ids, overlaps, id) }
+}
+
 // A mount that names a parent. Its folder is its mount point with a slash added, so that sorting
 // puts all that it lies over in one run. Without the slash, /a-b would come between /a and /a/b.
 data Place { parent: u64, namespace: Str, folder: List<u8>, id: u64, mount: Id<Mount> }
@@ -21,7 +61,32 @@ fn Place.contains(self, other: Place) -> Bool {
   @parent == other.parent and @namespace == other.namespace and other.folder.starts_with(@folder)
 }
 
+spec fn sorts_before(a: Place, b: Place) -> Bool {
+  (a.parent, a.namespace, a.folder, a.id) < (b.parent, b.namespace, b.folder, b.id)
+}
+
+spec fn are_sorted(places: [Place]) -> Bool {
+  every at, place in places {
+    every earlier in 0..at { not sorts_before(place, places[earlier]) }
+  }
+}
+
+spec fn Snapshots.is_place(self, place: Place) -> Bool {
+  @mounts.get(place.mount) is some(mount)
+    and mount.parent == place.parent
+    and mount.namespace == place.namespace
+    and mount.mount_point + ['/'] == place.folder
+    and mount.id == place.id
+}
+
 fn Snapshots.place_of(self, id: Id<Mount>) -> Place? {
+  require @mounts.has(id)
+  claim if result is some(place) {
+    place.mount == id and @is_place(place)
+  } else {
+    @mounts.at(id).parent is none
+  }
+
   mount = @mounts.at(id)
   Place {
     parent: try mount.parent,
@@ -32,14 +97,40 @@ fn Snapshots.place_of(self, id: Id<Mount>) -> Place? {
   }
 }
 
-fn Snapshots.overlaps_among(self, ids: [Id<Mount>]) -> Overlaps {
+fn Snapshots.sorted_places(self, ids: [Id<Mount>]) -> List<Place> {
+  proved require ids.all_distinct(id => id) and every id in ids { @mounts.has(id) }
+  claim are_sorted(result) and result.all_distinct(place => place.mount)
+  claim every place in result { @is_place(place) and ids.has(place.mount) }
+  claim every id in ids {
+    @mounts.at(id).parent is none or any place in result { place.mount == id }
+  }
+
   var places = ids.filter_map(id => @place_of(id))
   places.sort_by(place => (place.parent, place.namespace, place.folder[..], place.id))
+  places
+}
 
+fn Snapshots.overlaps_among(self, ids: [Id<Mount>]) -> Overlaps {
+  proved require ids.all_distinct(id => id) and every id in ids { @mounts.has(id) }
+  claim never panics
+  claim terminates
+  claim @are_overlaps(ids, result)
+
+  places = @sorted_places(ids)
+  containers = last_containers(places)
+  proof places_match_mounts(self, ids, places)
   var overlaps = Overlaps {}
-  for at, found in last_containers(places) {
-    container = places[found else continue]
-    place = places[at]
+  for at, place in places {
+    invariant overlaps.over.joins(@mounts.by_id, @mounts.by_id)
+    invariant overlaps.chain.joins(@mounts.by_id, @mounts.by_id)
+    invariant every done in 0..at { @has_links(ids, overlaps, places[done].mount) }
+    invariant every id: Id<Mount> {
+      (overlaps.over.owner_of(id) is none and overlaps.chain.owner_of(id) is none)
+        or any done in 0..at { places[done].mount == id }
+    }
+
+    proof links_from_container(self, ids, places, overlaps, at, containers[at])
+    container = places[containers[at] else continue]
     overlaps.chain.put(container.mount, place.mount)
     if container.folder != place.folder {
       overlaps.over.put(container.mount, place.mount)
@@ -54,10 +145,23 @@ fn Snapshots.overlaps_among(self, ids: [Id<Mount>]) -> Overlaps {
 // For each of these sorted places, finds the last one before it that contains it. A place that's
 // stepped over is never tried again, so the time is linear.
 fn last_containers(places: [Place]) -> List<Size?> {
+  proved require are_sorted(places)
+  claim never panics
+  claim terminates
+  claim result.size == places.size
+  claim every at in 0..places.size { is_last_container(places, at, result[at]) }
+
   var found = List<Size?>()
   for at, place in places {
+    invariant found.size == at
+    invariant every done in 0..at { is_last_container(places, done, found[done]) }
+
     var candidate = Size.of(at - 1)
     while candidate is some(earlier) and not places[earlier].contains(place) {
+      decreases (candidate else -1) + 1
+      invariant has_no_container_after(places, at, candidate)
+
+      proof containers_contain_between(places, earlier, at)
       candidate = found[earlier]
     }
 
@@ -65,4 +169,15 @@ fn last_containers(places: [Place]) -> List<Size?> {
   }
 
   found
+}
+
+spec fn is_last_container(places: [Place], at: Int, found: Size?) -> Bool {
+  has_no_container_after(places, at, found)
+    and if found is some(earlier) { places[earlier].contains(places[at]) }
+}
+
+// True if no place between the candidate and the one at `at` contains the latter.
+spec fn has_no_container_after(places: [Place], at: Int, candidate: Size?) -> Bool {
+  (candidate else -1) < at < places.size
+    and every between in (candidate else -1) + 1..at { not places[between].contains(places[at]) }
 }

@@ -3,7 +3,8 @@
 
 pub module
 
-part folder, reach, refusal, lemmas, plan, plan_rules, waits, plan_lemmas, overlaps, burials
+part folder, reach, refusal, lemmas, plan, plan_rules, waits, plan_lemmas
+part overlaps, overlap_lemmas, burials
 
 import grants
 import idmap { Groups, Id, IdMap, NamedIdMap }
