@@ -142,19 +142,21 @@ Of a reach:
   the masters of its own peers, at any distance.
 - A reach is returned only if none of its copies is busy or covered.
 - A refusal names at least one copy. It names all the busy or covered ones, once each, and no other
-  mount. It lists every child of each once, and nothing else.
+  mount. It lists every child of each once, and nothing else. It never says that one is buried.
 - A question about a mount in the snapshots always ends in a reach or a refusal, without a panic.
 
 Of a plan, whose rules plan_rules.stet states:
-- Each step unmounts a wanted mount that earlier steps left. It lists just the copies in that
-  mount's reach that they left, and none of those is busy or has a child that they left.
+- Each step unmounts a wanted mount that earlier steps left, and that no mount they left buries. It
+  lists just the copies in that mount's reach that they left, and none of those is busy or has a
+  child that they left.
 - Of the wanted mounts that could go next, a step takes the highest id in the namespace that's first
   in byte order.
 - A plan removes every affected mount once, and no other mount.
 - It's refused only if every order of steps would leave a wanted mount. Only wanted mounts get
   steps, so a longer list may get a plan where a shorter one is refused.
-- A refusal names at least one busy or covered mount. It names just the mounts and the children that
-  "Plans" above says, once each.
+- A refusal names at least one busy, covered or buried mount. It names just the mounts and the
+  children that "Plans" above says, once each. A mount that it gives as `buried_by` is still there
+  after every possible step, and does bury that one.
 - If the list has an unknown mount, the error names the first one. No other list gets that error.
 - It always ends, without a panic.
 

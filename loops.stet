@@ -25,8 +25,13 @@ spec fn is_loop(mounts: [Mount], link: Link, ring: [Mount]) -> Bool {
   }
 }
 
-// Mounts in a loop of parents would cover each other, and none could ever be unmounted.
-internal fn check_parents(mounts: [Mount]) fails BadLine {
+// Mounts in a loop of parents would cover each other, and none could ever be unmounted. For proofs,
+// it numbers the mounts so that each parent comes before its children.
+internal fn check_parents(mounts: [Mount]) -> ProofOnly<Map<(Text, u64), Int>> fails BadLine {
+  claim if succeeds {
+    every mount in mounts { is_below_parent(result, mount) }
+  }
+
   claim if succeeds {
     every mount: Mount { not is_in_loop(mounts, :parent, mount) }
   }
@@ -46,6 +51,15 @@ internal fn check_parents(mounts: [Mount]) fails BadLine {
   } by {
     no_falling_loop(ring.map(mount => ranks.get((mount.namespace, mount.id)) else 0))
   }
+
+  proof_only(ranks)
+}
+
+internal spec fn is_below_parent(ranks: Map<(Text, u64), Int>, mount: Mount) -> Bool {
+  parent = mount.parent else return true
+  ranks.get((mount.namespace, parent)) is some(above)
+    and ranks.get((mount.namespace, mount.id)) is some(below)
+    and above < below
 }
 
 fn edge_to_parent(mount: Mount) -> ((Text, u64), (Text, u64))? {

@@ -54,7 +54,7 @@ pub fn Snapshots.plan(self, names: [MountName]) -> Plan fails UnknownMount | Ref
   }
 
   // A refusal names at least one mount, and none twice. It names the causes if there are any, and
-  // otherwise the affected mounts that are still covered once the steps have run out.
+  // otherwise the mounts that are still covered or buried once the steps have run out.
   claim if fails Refusal(refusal) {
     refusal.blockers.size >= 1 and refusal.blockers.all_distinct(blocker => blocker.mount)
   }
@@ -63,7 +63,7 @@ pub fn Snapshots.plan(self, names: [MountName]) -> Plan fails UnknownMount | Ref
     if @has_cause(names) {
       @names_causes(names, refusal)
     } else {
-      any steps: List<Step> { @names_still_covered(names, steps, refusal) }
+      any steps: List<Step> { @names_stuck(names, steps, refusal) }
     }
   }
 
@@ -175,7 +175,7 @@ fn Snapshots.wanted_by(self, names: [MountName]) -> Set<Id<Mount>> fails Unknown
 // anything in the way of another, so a mount that could go can wait in the queue for its turn. One
 // that's buried when its turn comes is queued again once it no longer is.
 fn Snapshots.take_steps(self, wanted: Set<Id<Mount>>, edit gone: Set<Id<Mount>>) -> List<Step> {
-  proved require gone.is_empty()
+  proved require gone.is_empty() and every id in wanted { @mounts.has(id) }
   claim never panics
   claim terminates
   claim @are_steps(result) and @are_removed(result, gone)
@@ -192,6 +192,7 @@ fn Snapshots.take_steps(self, wanted: Set<Id<Mount>>, edit gone: Set<Id<Mount>>)
   while queue.pop(goes_before) is some(turn) {
     decreases (@mounts.by_id.size() - gone.size, queue.size)
     invariant @are_steps(steps) and @are_removed(steps, gone) and @are_waits_after(gone, waits)
+    invariant @are_burials_after(gone, burials) and every id in wanted { burials.lineage.has(id) }
     invariant every id in gone { @mounts.has(id) }
     invariant @is_queue(queue.items()) and @are_in_order(steps, mount => @is_in(wanted, mount))
     invariant every step in steps { @is_in(wanted, step.mount) }
@@ -200,7 +201,9 @@ fn Snapshots.take_steps(self, wanted: Set<Id<Mount>>, edit gone: Set<Id<Mount>>)
     }
 
     invariant every id: Id<Mount> {
-      if wanted.has(id) and waits.ready.has(id) { gone.has(id) or is_queued(queue.items(), id) }
+      if wanted.has(id) and waits.ready.has(id) {
+        gone.has(id) or burials.has(id) or is_queued(queue.items(), id)
+      }
     }
 
     proof pigeonhole_in_range(
@@ -210,7 +213,7 @@ fn Snapshots.take_steps(self, wanted: Set<Id<Mount>>, edit gone: Set<Id<Mount>>)
       @mounts.by_id.size(),
     )
     if gone.has(turn.mount) or burials.has(turn.mount) { continue }
-    proof ready_has_clear_reach(self, steps, gone, waits, turn.mount)
+    proof could_go_unless_waiting(self, steps, gone, waits, burials, turn.mount)
     prove @is_turn(turn)
     prove every it in queue.items() { not goes_before(it, turn) }
     prove every id: Id<Mount> {
@@ -218,23 +221,32 @@ fn Snapshots.take_steps(self, wanted: Set<Id<Mount>>, edit gone: Set<Id<Mount>>)
         not has_priority(mount, @mounts.at(turn.mount))
       }
     } by {
-      ready_has_clear_reach(self, steps, gone, waits, id)
+      could_go_unless_waiting(self, steps, gone, waits, burials, id)
     }
 
     spec earlier = steps
+    spec gone_before = gone
     proof ready_is_closed(self, waits)
     proof reach_stays_inside(self, waits.ready, @mounts.at(turn.mount))
     copies = @add_step(edit steps, edit gone, turn.mount)
     proof one_more_in_order(self, wanted, earlier, steps[steps.size - 1])
-    unburied = @unbury(edit burials, gone, copies)
-    @enqueue(edit queue, wanted, unburied.filter(id => waits.ready.has(id)))
+    unburied = @unbury(edit burials, gone, copies, proof_only(gone_before))
+    requeued = unburied.filter(id => waits.ready.has(id))
+    prove every id in unburied { requeued.has(id) or not waits.ready.has(id) }
+    @enqueue(edit queue, wanted, requeued)
+    prove every id: Id<Mount> {
+      if wanted.has(id) and waits.ready.has(id) {
+        gone.has(id) or burials.has(id) or is_queued(queue.items(), id)
+      }
+    }
+
     @enqueue(edit queue, wanted, @note_removal(edit waits, copies))
   }
 
   prove every id: Id<Mount> {
     if @mounts.has(id) and wanted.has(id) { not @could_go(steps, @mounts.at(id)) }
   } by {
-    ready_has_clear_reach(self, steps, gone, waits, id)
+    could_go_unless_waiting(self, steps, gone, waits, burials, id)
   }
 
   steps
@@ -348,7 +360,7 @@ fn Snapshots.refuse_plan(
   claim if @has_cause(names) {
     @names_causes(names, result)
   } else {
-    @names_still_covered(names, steps, result)
+    @names_stuck(names, steps, result)
   }
 
   affected = @affected_by(wanted)
@@ -358,7 +370,24 @@ fn Snapshots.refuse_plan(
   causes = @blockers_among(affected, affected, Map())
   prove @names_causes(names, causes)
   if not causes.blockers.is_empty() { return causes }
-  @blockers_among(affected, gone, @buriers_of(wanted, gone))
+  proof children_go_first(self, steps)
+  buriers = @buriers_of(wanted, gone)
+  prove every mount: Mount {
+    @has_burier(buriers, mount)
+      == (@is_wanted(names, mount) and not is_removed(steps, mount) and @is_buried(steps, mount))
+  }
+
+  refusal = @blockers_among(affected, gone, buriers)
+  prove @names_stuck(names, steps, refusal)
+  prove every mount: Mount {
+    if @is_wanted(names, mount) and not is_removed(steps, mount) { refusal.blockers.size >= 1 }
+  } by {
+    is_chain(self, mount, mount, Steps { count: 0 })
+    prove @is_affected(names, mount)
+    cases @is_buried(steps, mount)
+  }
+
+  refusal
 }
 
 // These are in the order of the snapshots, which doesn't depend on the order of the caller's list.
@@ -368,7 +397,13 @@ fn Snapshots.blockers_among(
   gone: Set<Id<Mount>>,
   buriers: Map<Id<Mount>, Frozen<Mount>>,
 ) -> Refusal {
-  claim @blames(result, mount => @is_in(suspects, mount), child => @is_in(gone, child))
+  proved require @are_buriers(gone, buriers)
+  claim @blames(
+    result,
+    mount => @is_in(suspects, mount),
+    child => @is_in(gone, child),
+    mount => @has_burier(buriers, mount),
+  )
   claim result.blockers.all_distinct(blocker => blocker.mount)
 
   var blockers = List<Blocker>()
@@ -377,12 +412,13 @@ fn Snapshots.blockers_among(
     invariant blockers.all_distinct(blocker => blocker.mount)
     invariant every blocker in blockers {
       @is_in(suspects, blocker.mount)
-        and @describes(blocker, child => @is_in(gone, child))
+        and @describes(blocker, child => @is_in(gone, child), mount => @has_burier(buriers, mount))
         and any done in ids[..at] { @mounts.at(done) == blocker.mount }
     }
 
     invariant every done in ids[..at] {
-      if suspects.has(done) and @is_blocked(@mounts.at(done), child => @is_in(gone, child)) {
+      if suspects.has(done)
+          and (@is_blocked(@mounts.at(done), child => @is_in(gone, child)) or buriers.has(done)) {
         any blocker in blockers { blocker.mount == @mounts.at(done) }
       }
     }

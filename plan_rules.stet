@@ -54,6 +54,8 @@ spec fn Snapshots.buries(self, burier: Mount, mount: Mount) -> Bool {
 }
 
 spec fn Snapshots.buries_within(self, burier: Mount, mount: Mount, depth: Int) -> Bool {
+  claim if result { @holds(burier) and @holds(mount) }
+
   if @holds(burier) and @holds(mount) and lies_over(burier, mount) { return true }
   depth > 0 and any parent: Mount {
     @buries_within(burier, parent, depth - 1) and @covers(mount, parent)
@@ -123,17 +125,20 @@ spec fn Snapshots.runs_out(self, names: [MountName], steps: [Step]) -> Bool {
   }
 }
 
-// True if the refusal names just those of the suspects that are blocked, and lists just their
-// children that aren't gone.
+// True if the refusal names just those of the suspects that are blocked or count as buried, and
+// gives the true reasons.
 spec fn Snapshots.blames(
   self,
   refusal: Refusal,
   is_suspect: fn(Mount) -> Bool,
   is_gone: fn(Mount) -> Bool,
+  is_buried: fn(Mount) -> Bool,
 ) -> Bool {
-  (every blocker in refusal.blockers { is_suspect(blocker.mount) and @describes(blocker, is_gone) })
+  (every blocker in refusal.blockers {
+    is_suspect(blocker.mount) and @describes(blocker, is_gone, is_buried)
+  })
     and every mount: Mount {
-      if is_suspect(mount) and @is_blocked(mount, is_gone) {
+      if is_suspect(mount) and (@is_blocked(mount, is_gone) or is_buried(mount)) {
         any blocker in refusal.blockers { blocker.mount == mount }
       }
     }
@@ -147,18 +152,25 @@ spec fn Snapshots.has_cause(self, names: [MountName]) -> Bool {
 }
 
 spec fn Snapshots.names_causes(self, names: [MountName], refusal: Refusal) -> Bool {
-  @blames(refusal, mount => @is_affected(names, mount), child => @is_affected(names, child))
+  @blames(
+    refusal,
+    mount => @is_affected(names, mount),
+    child => @is_affected(names, child),
+    _ => false,
+  )
 }
 
 // True if no step is possible after these, and the refusal names the affected mounts that they
-// leave covered.
-spec fn Snapshots.names_still_covered(
-  self,
-  names: [MountName],
-  steps: [Step],
-  refusal: Refusal,
-) -> Bool {
+// leave covered, and the wanted mounts that they leave buried.
+spec fn Snapshots.names_stuck(self, names: [MountName], steps: [Step], refusal: Refusal) -> Bool {
   @can_follow(names, steps)
     and @runs_out(names, steps)
-    and @blames(refusal, mount => @is_affected(names, mount), child => is_removed(steps, child))
+    and @blames(
+      refusal,
+      mount => @is_affected(names, mount),
+      child => is_removed(steps, child),
+      mount => @is_wanted(names, mount)
+        and not is_removed(steps, mount)
+        and @is_buried(steps, mount),
+    )
 }

@@ -40,9 +40,10 @@ spec fn Snapshots.is_covered(self, mount: Mount) -> Bool {
 }
 
 // True if the blocker's mount is busy or covered, and the blocker lists just its children, once
-// each.
+// each. A reach takes no account of burying.
 spec fn Snapshots.explains(self, blocker: Blocker) -> Bool {
   (blocker.mount.is_busy or blocker.covered_by.size >= 1)
+    and blocker.buried_by is none
     and blocker.covered_by.all_distinct(child => child)
     and every child: Mount {
       blocker.covered_by.has(child) == @covers(child, blocker.mount)
@@ -54,13 +55,28 @@ spec fn Snapshots.is_blocked(self, mount: Mount, is_gone: fn(Mount) -> Bool) -> 
   mount.is_busy or any child: Mount { @covers(child, mount) and not is_gone(child) }
 }
 
-// True if the blocker's mount is blocked, and it lists just the children that aren't gone, once
-// each.
-spec fn Snapshots.describes(self, blocker: Blocker, is_gone: fn(Mount) -> Bool) -> Bool {
-  @is_blocked(blocker.mount, is_gone)
-    and blocker.covered_by.all_distinct(child => child)
-    and every child: Mount {
-      blocker.covered_by.has(child) == (@covers(child, blocker.mount) and not is_gone(child))
+// True if the blocker lists just its mount's children that aren't gone, once each.
+spec fn Snapshots.lists_children(self, blocker: Blocker, is_gone: fn(Mount) -> Bool) -> Bool {
+  blocker.covered_by.all_distinct(child => child) and every child: Mount {
+    blocker.covered_by.has(child) == (@covers(child, blocker.mount) and not is_gone(child))
+  }
+}
+
+// True if the blocker lists those children, and either names a burier that isn't gone for a mount
+// that counts as buried, or names none for any other mount that's blocked.
+spec fn Snapshots.describes(
+  self,
+  blocker: Blocker,
+  is_gone: fn(Mount) -> Bool,
+  is_buried: fn(Mount) -> Bool,
+) -> Bool {
+  @lists_children(blocker, is_gone)
+    and if blocker.buried_by is some(burier) {
+      is_buried(blocker.mount)
+        and @buries(burier.value, blocker.mount)
+        and not is_gone(burier.value)
+    } else {
+      not is_buried(blocker.mount) and @is_blocked(blocker.mount, is_gone)
     }
 }
 
@@ -68,7 +84,8 @@ spec fn Snapshots.describes(self, blocker: Blocker, is_gone: fn(Mount) -> Bool) 
 fn Snapshots.blocker_at(self, id: Id<Mount>, gone: Set<Id<Mount>>) -> Blocker? {
   require @mounts.has(id)
   claim if result is some(blocker) {
-    blocker.mount == @mounts.at(id) and @describes(blocker, child => @is_in(gone, child))
+    blocker.mount == @mounts.at(id)
+      and @describes(blocker, child => @is_in(gone, child), _ => false)
   } else {
     not @is_blocked(@mounts.at(id), child => @is_in(gone, child))
   }

@@ -4,7 +4,7 @@
 pub module
 
 part folder, reach, refusal, lemmas, plan, plan_rules, waits, plan_lemmas
-part overlaps, overlap_lemmas, burials
+part overlaps, overlap_lemmas, burials, burial_lemmas
 
 import grants
 import idmap { Groups, Id, IdMap, NamedIdMap }
@@ -26,6 +26,7 @@ pub type Snapshots {
   peers: Groups<Group, Mount>,
   slaves: Groups<Group, Mount>,
   ranks: ProofOnly<Map<GroupNumber, Int>>,
+  mount_ranks: ProofOnly<Map<MountName, Int>>,
   // The names in the folder that a load didn't read, in byte order.
   pub readonly passed_over: List<Text> = [],
 }
@@ -45,6 +46,11 @@ pub type Snapshots {
   // No group is its own master, at any distance.
   claim every id: Id<Mount> {
     if @mounts.get(id) is some(mount) { loops.is_below_master(@ranks, mount) }
+  }
+
+  // No mount is its own ancestor.
+  claim every id: Id<Mount> {
+    if @mounts.get(id) is some(mount) { loops.is_below_parent(@mount_ranks, mount) }
   }
 
 spec fn are_named_rightly(mounts: NamedIdMap<MountName, Mount>) -> Bool {
@@ -86,7 +92,7 @@ pub fn Snapshots.of(all: [Mount]) -> Snapshots fails BadLine {
   claim if fails error { names_a_fault(all, error) }
 
   mounts = name_mounts(all)
-  loops.check_parents(all)
+  mount_ranks = loops.check_parents(all)
   ranks = loops.rank_groups(all)
   var groups = NamedIdMap<GroupNumber, Group>.new()
   var children = Groups<Mount, Mount>.new()
@@ -114,7 +120,7 @@ pub fn Snapshots.of(all: [Mount]) -> Snapshots fails BadLine {
     if mount.slave_of is some(number) { slaves.put(find_or_add_group(edit groups, number), id) }
   }
 
-  Snapshots { mounts, groups, children, peers, slaves, ranks: proof_only(ranks) }
+  Snapshots { mounts, groups, children, peers, slaves, ranks: proof_only(ranks), mount_ranks }
 }
 
 // True if the snapshots have each of these mounts, and no other.
