@@ -20,8 +20,8 @@
 9. If I follow a plan in order, no step is for a mount that's still buried, none removes a copy
    that's busy or still covered, and each removes just what it says.
 10. A plan removes every affected mount once, and no other mount.
-11. I'm refused a plan only if no order of steps would work, and the refusal names at least one busy,
-    covered or buried mount.
+11. I'm refused a plan only if no order of steps would work, and the refusal names at least one
+    busy, covered or buried mount.
 12. An entry whose name begins with `.` or ends with `~`, such as an editor's backup or swap file,
     is never read, and never changes an answer. It only fails a load if it's a backup whose original
     the folder doesn't list.

@@ -104,22 +104,6 @@ proof fn buried_here_or_above(snapshots: Snapshots, gone: Set<Id<Mount>>, id: Id
         and snapshots.buries(burier, snapshots.mounts.at(parent)) {
       snapshots.buries(burier, mount)
     }
-  } by {
-    buries_here_or_above(snapshots, burier, id)
-  }
-
-  prove every burier: Mount {
-    if snapshots.buries(burier, mount) and not snapshots.is_in(gone, burier) {
-      snapshots.has_upper(gone, id)
-        or (snapshots.children.owner_of(id) is some(parent)
-          and snapshots.is_buried_after(gone, parent))
-    }
-  } by {
-    buries_here_or_above(snapshots, burier, id)
-    prove if snapshots.holds(burier) and lies_over(burier, mount) {
-      snapshots.mounts.find((burier.namespace, burier.id)) is some(upper)
-        and snapshots.is_over(upper, id)
-    }
   }
 }
 
@@ -152,12 +136,9 @@ proof fn cleared_is_all_gone(
   prove snapshots.has_links(burials.ids, burials.overlaps, id)
 
   if burials.overlaps.chain.owner_of(id) is some(next) {
-    prove snapshots.is_up_chain(next, id)
     cleared_is_all_gone(snapshots, gone, burials, next)
     prove every upper in burials.ids {
       if snapshots.is_up_chain(upper, next) { snapshots.is_up_chain(upper, id) }
-    } by {
-      chain_goes_on(snapshots, upper, next, id)
     }
   }
 }
@@ -219,7 +200,7 @@ proof fn could_go_unless_waiting(
 }
 
 // True if the set has the children of each of its mounts.
-spec fn Snapshots.has_children(self, ids: Set<Id<Mount>>) -> Bool {
+spec fn Snapshots.has_all_children(self, ids: Set<Id<Mount>>) -> Bool {
   every child: Id<Mount> {
     if @children.owner_of(child) is some(parent) and ids.has(parent) { ids.has(child) }
   }
@@ -243,7 +224,7 @@ proof fn buried_has_burier(
   buriers: Map<Id<Mount>, Frozen<Mount>>,
   id: Id<Mount>,
 ) {
-  require snapshots.has_children(gone) and snapshots.is_lineage(lineage)
+  require snapshots.has_all_children(gone) and snapshots.is_lineage(lineage)
   require every it in lineage {
     if not gone.has(it) and snapshots.has_upper(gone, it) { buriers.has(it) }
   }

@@ -261,7 +261,7 @@ fn Snapshots.buriers_of(
   wanted: Set<Id<Mount>>,
   gone: Set<Id<Mount>>,
 ) -> Map<Id<Mount>, Frozen<Mount>> {
-  proved require @has_children(gone) and every id in wanted { @mounts.has(id) }
+  proved require @has_all_children(gone) and every id in wanted { @mounts.has(id) }
   claim @are_buriers(gone, result)
   claim every id: Id<Mount> {
     result.has(id) == (wanted.has(id) and not gone.has(id) and @is_buried_after(gone, id))
@@ -296,7 +296,6 @@ fn Snapshots.uppers_of(
   overlaps = @overlaps_among(left)
   var buriers = Map<Id<Mount>, Frozen<Mount>>()
   for at, id in left {
-    invariant @are_buriers(gone, buriers)
     invariant every done in left[..at] { overlaps.over.owner_of(done) is none or buriers.has(done) }
 
     upper = overlaps.over.owner_of(id) else continue

@@ -124,6 +124,11 @@ pub fn Snapshots.load(folder: grants.Readable) -> Snapshots
     snapshots.holds(mount) and snapshots.has_namespace(mount.namespace)
   }
 
+  // Only the names that were read can be namespaces.
+  prove every mount: Mount {
+    if snapshots.holds(mount) { mounts.has(mount) and names.has(mount.namespace) }
+  }
+
   prove every name in entries { snapshots.passed_over.has(name) == is_passed_over(name) }
   prove every name in entries { names.has(name) != is_passed_over(name) }
   prove every name in entries { snapshots.has_namespace(name) == names.has(name) }

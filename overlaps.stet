@@ -154,13 +154,13 @@ fn last_containers(places: [Place]) -> List<Size?> {
   var found = List<Size?>()
   for at, place in places {
     invariant found.size == at
-    invariant every done in 0..at { is_last_container(places, done, found[done]) }
 
     var candidate = Size.of(at - 1)
     while candidate is some(earlier) and not places[earlier].contains(place) {
       decreases (candidate else -1) + 1
       invariant has_no_container_after(places, at, candidate)
 
+      // Any earlier place that contains this one also contains the candidate, so none is missed.
       proof containers_contain_between(places, earlier, at)
       candidate = found[earlier]
     }

@@ -369,7 +369,10 @@ fn Snapshots.refuse_plan(
   // The causes are what would be in the way even if every affected mount could be removed.
   causes = @blockers_among(affected, affected, Map())
   prove @names_causes(names, causes)
+  prove @has_cause(names) == (causes.blockers.first() is not none)
   if not causes.blockers.is_empty() { return causes }
+
+  // With no cause, the steps ran out because mounts are still covered or buried.
   proof children_go_first(self, steps)
   buriers = @buriers_of(wanted, gone)
   prove every mount: Mount {

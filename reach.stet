@@ -97,6 +97,9 @@ pub fn Snapshots.reach(self, namespace: Str, id: u64) -> List<Mount> fails Unkno
   proof never_leads_to_master(self, @mounts.at(start))
   nothing = Set<Id<Mount>>()
   blockers = copies.filter_map(copy_id => @blocker_at(copy_id, nothing))
+
+  // With nothing gone, a blocker lists all of its mount's children.
+  prove every blocker in blockers { @explains(blocker) }
   if not blockers.is_empty() { fail Refusal { blockers } }
   copies.map(copy_id => @mounts.at(copy_id))
 }

@@ -115,6 +115,7 @@ awk '$5 != "/" { if (length($5) < last) exit 1; last = length($5) }' "$work/prin
 echo "many children, buried by a mount whose mount point has a million bytes"
 namespace host '(i == 2 ? 1 : 0)' "$no" "$no"
 long=/$(head -c 1000000 /dev/zero | tr '\0' a)
-printf '0 1 %s/b - - idle\n%s 1 %s - - idle\n' "$long" $((size + 1)) "$long" >> "$work/snapshots/host"
+printf '0 1 %s/b - - idle\n%s 1 %s - - idle\n' "$long" $((size + 1)) "$long" \
+  >> "$work/snapshots/host"
 plan 3 host 0
 has_lines $((size - 1)) "buried by mount $((size + 1)) at"
