@@ -77,6 +77,9 @@ leads somewhere else. A mount gets no step while a mount that's left buries it, 
 go as another step's copy. **A reach takes no account of burying,** so ask for a plan before you
 unmount by a path.
 
+A mount at `/` doesn't bury its sibling at /srv, and siblings with the same mount point don't bury
+each other. In those two cases, **a step's path may lead to another mount.**
+
 If no order of steps would remove all the wanted mounts, you get a `Refusal` and no steps. It names
 each affected mount that's busy or has a child that isn't affected, and lists just those children.
 If there's none, it names the affected mounts that are still covered after every possible step, and
