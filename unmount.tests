@@ -92,6 +92,13 @@ test "slaves of a group that no snapshot shows aren't peers" {
   expect reach_of(snapshots, "web", 1) == "web:1"
 }
 
+test "peers may name different masters" {
+  snapshots =
+    snapshots_of([("host", "1 - /a 1 - idle\n2 - /b 2 - busy\n3 - /c 3 1 idle\n4 - /d 3 2 idle")])
+  expect reach_of(snapshots, "host", 1) == "host:1 host:3 host:4"
+  expect reach_of(snapshots, "host", 4) == "host:4 host:3"
+}
+
 test "a mount that isn't in the snapshots has no reach" {
   expect three_levels().reach("host", 9) fails UnknownMount(error)
     and "{error}" == "there is no mount 9 in namespace host"

@@ -126,6 +126,25 @@ rm "$work/hidden/web"
 run 1 "$work/hidden" host 21
 grep -q 'backup "web~" has no original' "$work/logged"
 
+# What's passed over is named before an unknown mount, but a load that fails only gives its error.
+mkdir "$work/backed_up"
+echo '21 - /srv 7 - idle' > "$work/backed_up/host"
+echo '41 - /data - 7 idle' | tee "$work/backed_up/web" > "$work/backed_up/web~"
+run 1 "$work/backed_up" host 99
+[ ! -s "$work/printed" ]
+diff - "$work/logged" <<'END'
+passed over "web~"
+error: there is no mount 99 in namespace host
+END
+
+rm "$work/backed_up/web"
+mkdir "$work/backed_up/web"
+run 1 "$work/backed_up" host 99
+[ ! -s "$work/printed" ]
+diff - "$work/logged" <<'END'
+error: "web": it's a folder
+END
+
 # Hidden entries and backups are passed over, whatever they are and whatever the folder is called.
 edited="$work/.snapshots~"
 mkdir "$edited" "$edited/.git" "$edited/old~"

@@ -107,3 +107,29 @@ test "a refusal doesn't call a mount buried if it isn't wanted, or if it went as
   expect answer_for(lines, [2, 3, 4])
     == "mount 4 at /a/c in namespace host is buried by mount 1 at /a"
 }
+
+test "a mount at / doesn't bury its sibling, and nor does one with the same mount point" {
+  lines = "20 - / - - idle\n25 20 /srv - - idle\n22 20 {each("/", "/srv")} - - idle"
+  expect answer_for(lines, [20]) == "25, 22, 20"
+  expect answer_for(lines, [25]) == "25"
+}
+
+test "a mount that's buried by its own peer only goes as that one's copy" {
+  lines = "20 - / - - busy\n22 20 /srv 7 - idle\n25 20 /srv/data 7 - idle"
+  expect snapshots_of(lines).reach("host", 25).map(mount => mount.id) == [25, 22]
+  expect answer_for(lines, [25])
+    == "mount 25 at /srv/data in namespace host is buried by mount 22 at /srv"
+  expect snapshots_of(lines).plan([("host", 25), ("host", 22)]).steps is [step]
+    and step.mount.id == 22
+    and step.other_copies.map(mount => mount.id) == [25]
+}
+
+test "a plan goes back to an earlier namespace for a mount that a later step digs out" {
+  mounts = parse_snapshot("host", "20 - / - - busy\n22 20 /srv - 7 idle\n25 20 /srv/data - - idle")
+  snapshots = Snapshots.of(mounts + parse_snapshot("web", "41 - /data 7 - idle"))
+  expect "{snapshots.plan([("host", 25), ("web", 41)])}" == """
+    unmount mount 41 at /data in namespace web
+      also mount 22 at /srv in namespace host
+    unmount mount 25 at /srv/data in namespace host
+    """
+}

@@ -122,3 +122,13 @@ test "a failing disk never gives a smaller reach" {
     expect snapshots.reach("host", 2).size == 2
   })
 }
+
+test "two files that show the same namespace count as two" {
+  Fs.files.clear()
+  for name in ["host", "host.bak"] { Fs.write_file(name, "21 - /srv 7 - idle") }
+  expect load().namespaces() == ["host", "host.bak"]
+  expect "{load().plan([("host", 21), ("host.bak", 21)])}" == """
+    unmount mount 21 at /srv in namespace host
+      also mount 21 at /srv in namespace host.bak
+    """
+}

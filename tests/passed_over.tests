@@ -181,3 +181,22 @@ test "a name that's passed over and isn't UTF-8 is ordered by its own bytes" {
   for name in [".é", stray[..], ".Z"] { Fs.write_file(name, "") }
   expect load().passed_over == [".Z", stray, ".é"]
 }
+
+test "backups are checked before any file is read" {
+  Fs.files.clear()
+  Fs.write_file("host", "")
+  Fs.write_file("web~", "41 - /data - 7 idle")
+  expect load() fails NoOriginal { backup: "web~" }
+  Fs.write_file("web", "41 - /data - 7 idle")
+  expect load() fails NoMounts { namespace: "host" }
+}
+
+test "a file that isn't granted is neither an original nor passed over" {
+  Fs.write_file("host", "21 - /srv 7 - idle")
+  for name in ["web", "web~"] { Fs.write_file(name, "41 - /data - 7 idle") }
+  expect Snapshots.load(grants.readable_files(".", ["host", "web~"], 1000)) fails NoOriginal {
+    backup: "web~",
+  }
+
+  expect Snapshots.load(grants.readable_files(".", ["host", "web"], 1000)).passed_over.is_empty()
+}
