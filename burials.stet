@@ -235,152 +235,3 @@ fn Snapshots.cascade(
 
   found
 }
-
-// True if each of the map's mounts is buried by the one that it's paired with, which isn't gone.
-spec fn Snapshots.are_buriers(
-  self,
-  gone: Set<Id<Mount>>,
-  buriers: Map<Id<Mount>, Frozen<Mount>>,
-) -> Bool {
-  every id: Id<Mount> {
-    if buriers.get(id) is some(burier) {
-      @mounts.get(id) is some(mount)
-        and @buries(burier.value, mount)
-        and not @is_in(gone, burier.value)
-    }
-  }
-}
-
-spec fn Snapshots.has_burier(self, buriers: Map<Id<Mount>, Frozen<Mount>>, mount: Mount) -> Bool {
-  @holds(mount) and @mounts.find((mount.namespace, mount.id)) is some(id) and buriers.has(id)
-}
-
-// Returns each wanted mount that's left and still buried, with one mount that still buries it.
-fn Snapshots.buriers_of(
-  self,
-  wanted: Set<Id<Mount>>,
-  gone: Set<Id<Mount>>,
-) -> Map<Id<Mount>, Frozen<Mount>> {
-  proved require @has_all_children(gone) and every id in wanted { @mounts.has(id) }
-  claim @are_buriers(gone, result)
-  claim every id: Id<Mount> {
-    result.has(id) == (wanted.has(id) and not gone.has(id) and @is_buried_after(gone, id))
-  }
-
-  lineage = @with_ancestors(wanted)
-  var buriers = @uppers_of(lineage, gone)
-  @pass_down(edit buriers, proof_only(gone))
-  prove every id in lineage {
-    if not gone.has(id) and @is_buried_after(gone, id) { buriers.has(id) }
-  } by {
-    buried_has_burier(self, gone, lineage, buriers, id)
-  }
-
-  buriers.retain((id, _) => wanted.has(id) and not gone.has(id))
-  buriers
-}
-
-// Pairs each of these mounts that's left with the nearest that's left over it, if there is one.
-fn Snapshots.uppers_of(
-  self,
-  lineage: Set<Id<Mount>>,
-  gone: Set<Id<Mount>>,
-) -> Map<Id<Mount>, Frozen<Mount>> {
-  proved require every id in lineage { @mounts.has(id) }
-  claim @are_buriers(gone, result)
-  claim every id in lineage {
-    if not gone.has(id) and @has_upper(gone, id) { result.has(id) }
-  }
-
-  left = @bearing_on(lineage).filter(id => not gone.has(id))
-  overlaps = @overlaps_among(left)
-  var buriers = Map<Id<Mount>, Frozen<Mount>>()
-  for at, id in left {
-    invariant every done in left[..at] { overlaps.over.owner_of(done) is none or buriers.has(done) }
-
-    upper = overlaps.over.owner_of(id) else continue
-    prove @is_over(upper, id) and left.has(upper)
-    proof buries_here_or_above(self, @mounts.at(upper), id)
-    buriers[id] = Frozen.of(@mounts.at(upper))
-  }
-
-  prove every id in lineage {
-    if not gone.has(id) and @has_upper(gone, id) {
-      left.has(id) and overlaps.over.owner_of(id) is not none
-    }
-  } by {
-    prove left.has(id) and @has_links(left, overlaps, id)
-  }
-
-  buriers
-}
-
-// Gives each mount's burier to its children, to any depth, unless they have one of their own.
-fn Snapshots.pass_down(
-  self,
-  edit buriers: Map<Id<Mount>, Frozen<Mount>>,
-  gone: ProofOnly<Set<Id<Mount>>>,
-) {
-  proved require @are_buriers(gone, buriers)
-  claim never panics
-  claim terminates
-  claim @are_buriers(gone, buriers)
-  claim every id: Id<Mount> {
-    if (old buriers).has(id) or (@children.owner_of(id) is some(parent) and buriers.has(parent)) {
-      buriers.has(id)
-    }
-  }
-
-  var next = 0
-  while next < buriers.size {
-    decreases @mounts.by_id.size() - next
-    invariant next <= buriers.size and @are_buriers(gone, buriers)
-    invariant every id: Id<Mount> {
-      if (old buriers).has(id) { buriers.has(id) }
-    }
-
-    invariant every i in 0..next {
-      every child: Id<Mount> {
-        if @children.owner_of(child) == buriers.key_at(i) { buriers.has(child) }
-      }
-    }
-
-    proof pigeonhole_in_range(
-      buriers.keys(),
-      id => @mounts.by_id.position_of(id),
-      0,
-      @mounts.by_id.size(),
-    )
-    parent = buriers.key_at(next)
-    burier = buriers.value_at(next)
-    next += 1
-    prove every child in @children.members_of(parent) {
-      @mounts.has(child) and @buries(burier.value, @mounts.at(child))
-    } by {
-      buries_here_or_above(self, burier.value, child)
-    }
-
-    add_missing(edit buriers, @children.members_of(parent), burier)
-  }
-}
-
-fn add_missing(
-  edit buriers: Map<Id<Mount>, Frozen<Mount>>,
-  ids: [Id<Mount>],
-  burier: Frozen<Mount>,
-) {
-  claim buriers.size >= old buriers.size
-  claim every i in 0..old buriers.size { buriers.key_at(i) == (old buriers).key_at(i) }
-  claim every id: Id<Mount> {
-    buriers.get(id)
-      == if ids.has(id) and not (old buriers).has(id) {
-        some(burier)
-      } else {
-        (old buriers).get(id)
-      }
-  }
-
-  for id in ids {
-    if not buriers.has(id) { buriers[id] = burier }
-  }
-}

@@ -343,101 +343,6 @@ fn Snapshots.turn_of(self, id: Id<Mount>) -> Turn {
   Turn { namespace: system.raw_name_bytes(mount.namespace), id: mount.id, mount: id }
 }
 
-// Says why the steps ran out, once they had removed the mounts in `gone`. Only proofs need to know
-// the names and the steps.
-fn Snapshots.refuse_plan(
-  self,
-  wanted: Set<Id<Mount>>,
-  gone: Set<Id<Mount>>,
-  names: ProofOnly<[MountName]>,
-  steps: ProofOnly<[Step]>,
-) -> Refusal {
-  proved require @are_wanted(names, wanted) and @are_removed(steps, gone)
-  proved require @can_follow(names, steps)
-    and @runs_out(names, steps)
-    and @leaves_wanted(names, steps)
-  claim result.blockers.size >= 1 and result.blockers.all_distinct(blocker => blocker.mount)
-  claim if @has_cause(names) {
-    @names_causes(names, result)
-  } else {
-    @names_stuck(names, steps, result)
-  }
-
-  affected = @affected_by(wanted)
-  prove every mount: Mount { @is_in(affected, mount) == @is_affected(names, mount) }
-
-  // The causes are what would be in the way even if every affected mount could be removed.
-  causes = @blockers_among(affected, affected, Map())
-  prove @names_causes(names, causes)
-  prove @has_cause(names) == (causes.blockers.first() is not none)
-  if not causes.blockers.is_empty() { return causes }
-
-  // With no cause, the steps ran out because mounts are still covered or buried.
-  proof children_go_first(self, steps)
-  buriers = @buriers_of(wanted, gone)
-  prove every mount: Mount {
-    @has_burier(buriers, mount)
-      == (@is_wanted(names, mount) and not is_removed(steps, mount) and @is_buried(steps, mount))
-  }
-
-  refusal = @blockers_among(affected, gone, buriers)
-  prove @names_stuck(names, steps, refusal)
-  prove every mount: Mount {
-    if @is_wanted(names, mount) and not is_removed(steps, mount) { refusal.blockers.size >= 1 }
-  } by {
-    is_chain(self, mount, mount, Steps { count: 0 })
-    prove @is_affected(names, mount)
-    cases @is_buried(steps, mount)
-  }
-
-  refusal
-}
-
-// These are in the order of the snapshots, which doesn't depend on the order of the caller's list.
-fn Snapshots.blockers_among(
-  self,
-  suspects: Set<Id<Mount>>,
-  gone: Set<Id<Mount>>,
-  buriers: Map<Id<Mount>, Frozen<Mount>>,
-) -> Refusal {
-  proved require @are_buriers(gone, buriers)
-  claim @blames(
-    result,
-    mount => @is_in(suspects, mount),
-    child => @is_in(gone, child),
-    mount => @has_burier(buriers, mount),
-  )
-  claim result.blockers.all_distinct(blocker => blocker.mount)
-
-  var blockers = List<Blocker>()
-  ids = @mounts.by_id.ids()
-  for at, id in ids {
-    invariant blockers.all_distinct(blocker => blocker.mount)
-    invariant every blocker in blockers {
-      @is_in(suspects, blocker.mount)
-        and @describes(blocker, child => @is_in(gone, child), mount => @has_burier(buriers, mount))
-        and any done in ids[..at] { @mounts.at(done) == blocker.mount }
-    }
-
-    invariant every done in ids[..at] {
-      if suspects.has(done)
-          and (@is_blocked(@mounts.at(done), child => @is_in(gone, child)) or buriers.has(done)) {
-        any blocker in blockers { blocker.mount == @mounts.at(done) }
-      }
-    }
-
-    if not suspects.has(id) { continue }
-    buried_by = buriers.get(id)
-    if @blocker_at(id, gone) is some(blocker) {
-      blockers.push(Blocker { ..blocker, buried_by })
-    } else if buried_by is not none {
-      blockers.push(Blocker { mount: @mounts.at(id), covered_by: [], buried_by })
-    }
-  }
-
-  Refusal { blockers }
-}
-
 // Returns the wanted mounts, and every copy that a propagation chain leads to from one.
 fn Snapshots.affected_by(self, wanted: Set<Id<Mount>>) -> Set<Id<Mount>> {
   proved require every id in wanted { @mounts.has(id) }

@@ -124,53 +124,3 @@ spec fn Snapshots.runs_out(self, names: [MountName], steps: [Step]) -> Bool {
     if @is_wanted(names, mount) { not @could_go(steps, mount) }
   }
 }
-
-// True if the refusal names just those of the suspects that are blocked or count as buried, and
-// gives the true reasons.
-spec fn Snapshots.blames(
-  self,
-  refusal: Refusal,
-  is_suspect: fn(Mount) -> Bool,
-  is_gone: fn(Mount) -> Bool,
-  is_buried: fn(Mount) -> Bool,
-) -> Bool {
-  (every blocker in refusal.blockers {
-    is_suspect(blocker.mount) and @describes(blocker, is_gone, is_buried)
-  })
-    and every mount: Mount {
-      if is_suspect(mount) and (@is_blocked(mount, is_gone) or is_buried(mount)) {
-        any blocker in refusal.blockers { blocker.mount == mount }
-      }
-    }
-}
-
-// True if an affected mount is busy, or has a child that isn't affected.
-spec fn Snapshots.has_cause(self, names: [MountName]) -> Bool {
-  any mount: Mount {
-    @is_affected(names, mount) and @is_blocked(mount, child => @is_affected(names, child))
-  }
-}
-
-spec fn Snapshots.names_causes(self, names: [MountName], refusal: Refusal) -> Bool {
-  @blames(
-    refusal,
-    mount => @is_affected(names, mount),
-    child => @is_affected(names, child),
-    _ => false,
-  )
-}
-
-// True if no step is possible after these, and the refusal names the affected mounts that they
-// leave covered, and the wanted mounts that they leave buried.
-spec fn Snapshots.names_stuck(self, names: [MountName], steps: [Step], refusal: Refusal) -> Bool {
-  @can_follow(names, steps)
-    and @runs_out(names, steps)
-    and @blames(
-      refusal,
-      mount => @is_affected(names, mount),
-      child => is_removed(steps, child),
-      mount => @is_wanted(names, mount)
-        and not is_removed(steps, mount)
-        and @is_buried(steps, mount),
-    )
-}

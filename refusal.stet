@@ -1,4 +1,4 @@
-// Why an unmount is refused.
+// Why a reach or a plan is refused.
 
 part of unmount
 
@@ -31,55 +31,6 @@ Refusal is Shown {
   fn text(self) -> Text { @blockers.map(blocker => "{blocker}").join("\n") }
 }
 
-spec fn Snapshots.covers(self, child: Mount, mount: Mount) -> Bool {
-  @holds(child) and child.namespace == mount.namespace and child.parent == mount.id
-}
-
-spec fn Snapshots.is_covered(self, mount: Mount) -> Bool {
-  any child: Mount { @covers(child, mount) }
-}
-
-// True if the blocker's mount is busy or covered, and the blocker lists just its children, once
-// each. A reach takes no account of burying.
-spec fn Snapshots.explains(self, blocker: Blocker) -> Bool {
-  (blocker.mount.is_busy or blocker.covered_by.size >= 1)
-    and blocker.buried_by is none
-    and blocker.covered_by.all_distinct(child => child)
-    and every child: Mount {
-      blocker.covered_by.has(child) == @covers(child, blocker.mount)
-    }
-}
-
-// True if the mount is busy, or has a child that isn't gone.
-spec fn Snapshots.is_blocked(self, mount: Mount, is_gone: fn(Mount) -> Bool) -> Bool {
-  mount.is_busy or any child: Mount { @covers(child, mount) and not is_gone(child) }
-}
-
-// True if the blocker lists just its mount's children that aren't gone, once each.
-spec fn Snapshots.lists_children(self, blocker: Blocker, is_gone: fn(Mount) -> Bool) -> Bool {
-  blocker.covered_by.all_distinct(child => child) and every child: Mount {
-    blocker.covered_by.has(child) == (@covers(child, blocker.mount) and not is_gone(child))
-  }
-}
-
-// True if the blocker lists those children, and either names a burier that isn't gone for a mount
-// that counts as buried, or names none for any other mount that's blocked.
-spec fn Snapshots.describes(
-  self,
-  blocker: Blocker,
-  is_gone: fn(Mount) -> Bool,
-  is_buried: fn(Mount) -> Bool,
-) -> Bool {
-  @lists_children(blocker, is_gone)
-    and if blocker.buried_by is some(burier) {
-      is_buried(blocker.mount)
-        and @buries(burier.value, blocker.mount)
-        and not is_gone(burier.value)
-    } else {
-      not is_buried(blocker.mount) and @is_blocked(blocker.mount, is_gone)
-    }
-}
-
 // Says why a mount can't be removed, supposing that the mounts in `gone` have been.
 fn Snapshots.blocker_at(self, id: Id<Mount>, gone: Set<Id<Mount>>) -> Blocker? {
   require @mounts.has(id)
@@ -108,4 +59,248 @@ fn Snapshots.blocker_at(self, id: Id<Mount>, gone: Set<Id<Mount>>) -> Blocker? {
 
   prove mount.is_busy or left.has(left[0])
   Blocker { mount, covered_by: left.map(child => @mounts.at(child)) }
+}
+
+// Says why the steps ran out, once they had removed the mounts in `gone`. Only proofs need to know
+// the names and the steps.
+fn Snapshots.refuse_plan(
+  self,
+  wanted: Set<Id<Mount>>,
+  gone: Set<Id<Mount>>,
+  names: ProofOnly<[MountName]>,
+  steps: ProofOnly<[Step]>,
+) -> Refusal {
+  proved require @are_wanted(names, wanted) and @are_removed(steps, gone)
+  proved require @can_follow(names, steps)
+    and @runs_out(names, steps)
+    and @leaves_wanted(names, steps)
+  claim result.blockers.size >= 1 and result.blockers.all_distinct(blocker => blocker.mount)
+  claim if @has_cause(names) {
+    @names_causes(names, result)
+  } else {
+    @names_stuck(names, steps, result)
+  }
+
+  affected = @affected_by(wanted)
+  prove every mount: Mount { @is_in(affected, mount) == @is_affected(names, mount) }
+
+  // The causes are what would be in the way even if every affected mount could be removed.
+  causes = @blockers_among(affected, affected, Map())
+  prove @names_causes(names, causes)
+  prove @has_cause(names) == (causes.blockers.first() is not none)
+  if not causes.blockers.is_empty() { return causes }
+
+  // With no cause, the steps ran out because mounts are still covered or buried.
+  proof children_go_first(self, steps)
+  buriers = @buriers_of(wanted, gone)
+  prove every mount: Mount {
+    @has_burier(buriers, mount)
+      == (@is_wanted(names, mount) and not is_removed(steps, mount) and @is_buried(steps, mount))
+  }
+
+  refusal = @blockers_among(affected, gone, buriers)
+  prove @names_stuck(names, steps, refusal)
+  prove every mount: Mount {
+    if @is_wanted(names, mount) and not is_removed(steps, mount) { refusal.blockers.size >= 1 }
+  } by {
+    is_chain(self, mount, mount, Steps { count: 0 })
+    prove @is_affected(names, mount)
+    cases @is_buried(steps, mount)
+  }
+
+  refusal
+}
+
+// These are in the order of the snapshots, which doesn't depend on the order of the caller's list.
+fn Snapshots.blockers_among(
+  self,
+  suspects: Set<Id<Mount>>,
+  gone: Set<Id<Mount>>,
+  buriers: Map<Id<Mount>, Frozen<Mount>>,
+) -> Refusal {
+  proved require @are_buriers(gone, buriers)
+  claim @blames(
+    result,
+    mount => @is_in(suspects, mount),
+    child => @is_in(gone, child),
+    mount => @has_burier(buriers, mount),
+  )
+  claim result.blockers.all_distinct(blocker => blocker.mount)
+
+  var blockers = List<Blocker>()
+  ids = @mounts.by_id.ids()
+  for at, id in ids {
+    invariant blockers.all_distinct(blocker => blocker.mount)
+    invariant every blocker in blockers {
+      @is_in(suspects, blocker.mount)
+        and @describes(blocker, child => @is_in(gone, child), mount => @has_burier(buriers, mount))
+        and any done in ids[..at] { @mounts.at(done) == blocker.mount }
+    }
+
+    invariant every done in ids[..at] {
+      if suspects.has(done)
+          and (@is_blocked(@mounts.at(done), child => @is_in(gone, child)) or buriers.has(done)) {
+        any blocker in blockers { blocker.mount == @mounts.at(done) }
+      }
+    }
+
+    if not suspects.has(id) { continue }
+    buried_by = buriers.get(id)
+    if @blocker_at(id, gone) is some(blocker) {
+      blockers.push(Blocker { ..blocker, buried_by })
+    } else if buried_by is not none {
+      blockers.push(Blocker { mount: @mounts.at(id), covered_by: [], buried_by })
+    }
+  }
+
+  Refusal { blockers }
+}
+
+// True if each of the map's mounts is buried by the one that it's paired with, which isn't gone.
+spec fn Snapshots.are_buriers(
+  self,
+  gone: Set<Id<Mount>>,
+  buriers: Map<Id<Mount>, Frozen<Mount>>,
+) -> Bool {
+  every id: Id<Mount> {
+    if buriers.get(id) is some(burier) {
+      @mounts.get(id) is some(mount)
+        and @buries(burier.value, mount)
+        and not @is_in(gone, burier.value)
+    }
+  }
+}
+
+spec fn Snapshots.has_burier(self, buriers: Map<Id<Mount>, Frozen<Mount>>, mount: Mount) -> Bool {
+  @holds(mount) and @mounts.find((mount.namespace, mount.id)) is some(id) and buriers.has(id)
+}
+
+// Returns each wanted mount that's left and still buried, with one mount that still buries it.
+fn Snapshots.buriers_of(
+  self,
+  wanted: Set<Id<Mount>>,
+  gone: Set<Id<Mount>>,
+) -> Map<Id<Mount>, Frozen<Mount>> {
+  proved require @has_all_children(gone) and every id in wanted { @mounts.has(id) }
+  claim @are_buriers(gone, result)
+  claim every id: Id<Mount> {
+    result.has(id) == (wanted.has(id) and not gone.has(id) and @is_buried_after(gone, id))
+  }
+
+  lineage = @with_ancestors(wanted)
+  var buriers = @uppers_of(lineage, gone)
+  @pass_down(edit buriers, proof_only(gone))
+  prove every id in lineage {
+    if not gone.has(id) and @is_buried_after(gone, id) { buriers.has(id) }
+  } by {
+    buried_has_burier(self, gone, lineage, buriers, id)
+  }
+
+  buriers.retain((id, _) => wanted.has(id) and not gone.has(id))
+  buriers
+}
+
+// Pairs each of these mounts that's left with the nearest that's left over it, if there is one.
+fn Snapshots.uppers_of(
+  self,
+  lineage: Set<Id<Mount>>,
+  gone: Set<Id<Mount>>,
+) -> Map<Id<Mount>, Frozen<Mount>> {
+  proved require every id in lineage { @mounts.has(id) }
+  claim @are_buriers(gone, result)
+  claim every id in lineage {
+    if not gone.has(id) and @has_upper(gone, id) { result.has(id) }
+  }
+
+  left = @bearing_on(lineage).filter(id => not gone.has(id))
+  overlaps = @overlaps_among(left)
+  var buriers = Map<Id<Mount>, Frozen<Mount>>()
+  for at, id in left {
+    invariant every done in left[..at] { overlaps.over.owner_of(done) is none or buriers.has(done) }
+
+    upper = overlaps.over.owner_of(id) else continue
+    prove @is_over(upper, id) and left.has(upper)
+    proof buries_here_or_above(self, @mounts.at(upper), id)
+    buriers[id] = Frozen.of(@mounts.at(upper))
+  }
+
+  prove every id in lineage {
+    if not gone.has(id) and @has_upper(gone, id) {
+      left.has(id) and overlaps.over.owner_of(id) is not none
+    }
+  } by {
+    prove left.has(id) and @has_links(left, overlaps, id)
+  }
+
+  buriers
+}
+
+// Gives each mount's burier to its children, to any depth, unless they have one of their own.
+fn Snapshots.pass_down(
+  self,
+  edit buriers: Map<Id<Mount>, Frozen<Mount>>,
+  gone: ProofOnly<Set<Id<Mount>>>,
+) {
+  proved require @are_buriers(gone, buriers)
+  claim never panics
+  claim terminates
+  claim @are_buriers(gone, buriers)
+  claim every id: Id<Mount> {
+    if (old buriers).has(id) or (@children.owner_of(id) is some(parent) and buriers.has(parent)) {
+      buriers.has(id)
+    }
+  }
+
+  var next = 0
+  while next < buriers.size {
+    decreases @mounts.by_id.size() - next
+    invariant next <= buriers.size and @are_buriers(gone, buriers)
+    invariant every id: Id<Mount> {
+      if (old buriers).has(id) { buriers.has(id) }
+    }
+
+    invariant every i in 0..next {
+      every child: Id<Mount> {
+        if @children.owner_of(child) == buriers.key_at(i) { buriers.has(child) }
+      }
+    }
+
+    proof pigeonhole_in_range(
+      buriers.keys(),
+      id => @mounts.by_id.position_of(id),
+      0,
+      @mounts.by_id.size(),
+    )
+    parent = buriers.key_at(next)
+    burier = buriers.value_at(next)
+    next += 1
+    prove every child in @children.members_of(parent) {
+      @mounts.has(child) and @buries(burier.value, @mounts.at(child))
+    } by {
+      buries_here_or_above(self, burier.value, child)
+    }
+
+    add_missing(edit buriers, @children.members_of(parent), burier)
+  }
+}
+
+fn add_missing(
+  edit buriers: Map<Id<Mount>, Frozen<Mount>>,
+  ids: [Id<Mount>],
+  burier: Frozen<Mount>,
+) {
+  claim buriers.size >= old buriers.size
+  claim every i in 0..old buriers.size { buriers.key_at(i) == (old buriers).key_at(i) }
+  claim every id: Id<Mount> {
+    buriers.get(id)
+      == if ids.has(id) and not (old buriers).has(id) {
+        some(burier)
+      } else {
+        (old buriers).get(id)
+      }
+  }
+
+  for id in ids {
+    if not buriers.has(id) { buriers[id] = burier }
+  }
 }

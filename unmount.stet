@@ -3,7 +3,8 @@
 
 pub module
 
-part folder, reach, refusal, lemmas, plan, plan_rules, waits, plan_lemmas
+part folder, reach, lemmas, refusal, refusal_rules
+part plan, plan_rules, waits, plan_lemmas
 part overlaps, overlap_lemmas, burials, burial_lemmas
 
 import grants
