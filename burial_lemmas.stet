@@ -80,6 +80,11 @@ spec fn Snapshots.is_buried_after(self, gone: Set<Id<Mount>>, id: Id<Mount>) -> 
     and any burier: Mount { @buries(burier, mount) and not @is_in(gone, burier) }
 }
 
+// True if the mount isn't gone, and is still buried.
+spec fn Snapshots.is_left_buried(self, gone: Set<Id<Mount>>, mount: Mount) -> Bool {
+  @find(mount) is some(id) and not gone.has(id) and @is_buried_after(gone, id)
+}
+
 // True if a mount that isn't gone lies over this one.
 spec fn Snapshots.has_upper(self, gone: Set<Id<Mount>>, id: Id<Mount>) -> Bool {
   any upper: Id<Mount> { @is_over(upper, id) and not gone.has(upper) }
@@ -215,6 +220,13 @@ proof fn children_go_first(snapshots: Snapshots, steps: [Step]) {
   }
 
   if not steps.is_empty() { children_go_first(snapshots, steps[..steps.size - 1]) }
+}
+
+proof fn children_are_gone(snapshots: Snapshots, steps: [Step], gone: Set<Id<Mount>>) {
+  require snapshots.are_steps(steps) and snapshots.are_removed(steps, gone)
+  claim snapshots.has_all_children(gone)
+
+  children_go_first(snapshots, steps)
 }
 
 proof fn buried_has_burier(

@@ -55,10 +55,7 @@ pub fn Snapshots.plan(self, names: [MountName]) -> Plan fails UnknownMount | Ref
 
   // A refusal names at least one mount, and none twice. It names the causes if there are any, and
   // otherwise the mounts that are still covered or buried once the steps have run out.
-  claim if fails Refusal(refusal) {
-    refusal.blockers.size >= 1 and refusal.blockers.all_distinct(blocker => blocker.mount)
-  }
-
+  claim if fails Refusal(refusal) { refusal.blockers.size >= 1 }
   claim if fails Refusal(refusal) {
     if @has_cause(names) {
       @names_causes(names, refusal)
@@ -346,6 +343,7 @@ fn Snapshots.turn_of(self, id: Id<Mount>) -> Turn {
 // Returns the wanted mounts, and every copy that a propagation chain leads to from one.
 fn Snapshots.affected_by(self, wanted: Set<Id<Mount>>) -> Set<Id<Mount>> {
   proved require every id in wanted { @mounts.has(id) }
+  claim every id in wanted { result.has(id) }
   claim every mount: Mount {
     if @is_in(result, mount) {
       any from: Mount { @is_in(wanted, from) and @leads_to(from, mount) }

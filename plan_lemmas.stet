@@ -206,10 +206,7 @@ proof fn removed_once(snapshots: Snapshots, names: [MountName], steps: [Step], m
 
 // True if the step is the one that removes these mounts.
 spec fn Snapshots.removes_just(self, step: Step, ids: [Id<Mount>]) -> Bool {
-  (every mount: Mount {
-    step.removes(mount)
-      == (@holds(mount) and @mounts.find((mount.namespace, mount.id)) is some(id) and ids.has(id))
-  })
+  (every mount: Mount { step.removes(mount) == @is_among(ids, mount) })
     and not step.other_copies.has(step.mount)
     and step.other_copies.all_distinct(mount => mount)
 }

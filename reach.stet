@@ -75,32 +75,19 @@ pub fn Snapshots.reach(self, namespace: Str, id: u64) -> List<Mount> fails Unkno
     }
   }
 
-  // A refusal names all of the copies that are in use, and gives the true reasons.
+  // A refusal names all of the copies that are in use, once each, and gives the true reasons.
   claim if fails Refusal(refusal) and @get(namespace, id) is some(asked) {
-    refusal.blockers.size >= 1
-      and (every blocker in refusal.blockers {
-        @leads_to(asked, blocker.mount) and @explains(blocker)
-      })
-      and every mount: Mount {
-        if @leads_to(asked, mount) and (mount.is_busy or @is_covered(mount)) {
-          any blocker in refusal.blockers { blocker.mount == mount }
-        }
-      }
+    refusal.blockers.size >= 1 and @names_copies_in_use(asked, refusal)
   }
 
-  claim if fails Refusal(refusal) { refusal.blockers.all_distinct(blocker => blocker.mount) }
   claim if fails UnknownMount(error) { error.namespace == namespace and error.id == id }
 
   start = @id_of(namespace, id)
   var seen = Set<Id<Mount>>()
   copies = @copies_of(start, edit seen)
   proof never_leads_to_master(self, @mounts.at(start))
-  nothing = Set<Id<Mount>>()
-  blockers = copies.filter_map(copy_id => @blocker_at(copy_id, nothing))
-
-  // With nothing gone, a blocker lists all of its mount's children.
-  prove every blocker in blockers { @explains(blocker) }
-  if not blockers.is_empty() { fail Refusal { blockers } }
+  refusal = @busy_or_covered(copies, gone: Set())
+  if not refusal.blockers.is_empty() { fail refusal }
   copies.map(copy_id => @mounts.at(copy_id))
 }
 
@@ -108,9 +95,17 @@ fn Snapshots.id_of(self, namespace: Str, id: u64) -> Id<Mount> fails UnknownMoun
   @mounts.find((copy namespace, id)) else fail UnknownMount { namespace, id }
 }
 
-// True if the set has this mount's id.
+// The id that the snapshots keep this mount under, or none if they don't hold it.
+spec fn Snapshots.find(self, mount: Mount) -> Id<Mount>? {
+  if @holds(mount) { @mounts.find((mount.namespace, mount.id)) } else { none }
+}
+
 spec fn Snapshots.is_in(self, ids: Set<Id<Mount>>, mount: Mount) -> Bool {
-  @holds(mount) and @mounts.find((mount.namespace, mount.id)) is some(id) and ids.has(id)
+  @find(mount) is some(id) and ids.has(id)
+}
+
+spec fn Snapshots.is_among(self, ids: [Id<Mount>], mount: Mount) -> Bool {
+  @find(mount) is some(id) and ids.has(id)
 }
 
 // Returns the copies that earlier searches haven't seen, and adds them to `seen`. It searches

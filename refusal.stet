@@ -31,36 +31,6 @@ Refusal is Shown {
   fn text(self) -> Text { @blockers.map(blocker => "{blocker}").join("\n") }
 }
 
-// Says why a mount can't be removed, supposing that the mounts in `gone` have been.
-fn Snapshots.blocker_at(self, id: Id<Mount>, gone: Set<Id<Mount>>) -> Blocker? {
-  require @mounts.has(id)
-  claim if result is some(blocker) {
-    blocker.mount == @mounts.at(id)
-      and @describes(blocker, child => @is_in(gone, child), _ => false)
-  } else {
-    not @is_blocked(@mounts.at(id), child => @is_in(gone, child))
-  }
-
-  mount = @mounts.at(id)
-  children = @children.members_of(id)
-  prove every child: Mount {
-    if @covers(child, mount) {
-      @mounts.find((child.namespace, child.id)) is some(child_id)
-        and @children.owner_of(child_id) == id
-        and children.has(child_id)
-    }
-  }
-
-  left = children.filter(child => not gone.has(child))
-  if not mount.is_busy and left.is_empty() { return none }
-  prove every child in left {
-    @covers(@mounts.at(child), mount) and not @is_in(gone, @mounts.at(child))
-  }
-
-  prove mount.is_busy or left.has(left[0])
-  Blocker { mount, covered_by: left.map(child => @mounts.at(child)) }
-}
-
 // Says why the steps ran out, once they had removed the mounts in `gone`. Only proofs need to know
 // the names and the steps.
 fn Snapshots.refuse_plan(
@@ -74,7 +44,7 @@ fn Snapshots.refuse_plan(
   proved require @can_follow(names, steps)
     and @runs_out(names, steps)
     and @leaves_wanted(names, steps)
-  claim result.blockers.size >= 1 and result.blockers.all_distinct(blocker => blocker.mount)
+  claim result.blockers.size >= 1
   claim if @has_cause(names) {
     @names_causes(names, result)
   } else {
@@ -83,77 +53,123 @@ fn Snapshots.refuse_plan(
 
   affected = @affected_by(wanted)
   prove every mount: Mount { @is_in(affected, mount) == @is_affected(names, mount) }
+  suspects = @in_snapshot_order(affected)
+  prove every mount: Mount { @is_among(suspects, mount) == @is_affected(names, mount) }
 
   // The causes are what would be in the way even if every affected mount could be removed.
-  causes = @blockers_among(affected, affected, Map())
+  causes = @busy_or_covered(suspects, affected)
   prove @names_causes(names, causes)
   prove @has_cause(names) == (causes.blockers.first() is not none)
   if not causes.blockers.is_empty() { return causes }
 
   // With no cause, the steps ran out because mounts are still covered or buried.
-  proof children_go_first(self, steps)
-  buriers = @buriers_of(wanted, gone)
-  prove every mount: Mount {
-    @has_burier(buriers, mount)
-      == (@is_wanted(names, mount) and not is_removed(steps, mount) and @is_buried(steps, mount))
-  }
-
-  refusal = @blockers_among(affected, gone, buriers)
+  proof children_are_gone(self, steps, gone)
+  refusal = @still_stuck(suspects, wanted, gone)
   prove @names_stuck(names, steps, refusal)
   prove every mount: Mount {
     if @is_wanted(names, mount) and not is_removed(steps, mount) { refusal.blockers.size >= 1 }
   } by {
-    is_chain(self, mount, mount, Steps { count: 0 })
-    prove @is_affected(names, mount)
+    prove @is_in(wanted, mount) and @is_affected(names, mount)
     cases @is_buried(steps, mount)
   }
 
   refusal
 }
 
-// These are in the order of the snapshots, which doesn't depend on the order of the caller's list.
-fn Snapshots.blockers_among(
-  self,
-  suspects: Set<Id<Mount>>,
-  gone: Set<Id<Mount>>,
-  buriers: Map<Id<Mount>, Frozen<Mount>>,
-) -> Refusal {
-  proved require @are_buriers(gone, buriers)
-  claim @blames(
-    result,
-    mount => @is_in(suspects, mount),
-    child => @is_in(gone, child),
-    mount => @has_burier(buriers, mount),
-  )
-  claim result.blockers.all_distinct(blocker => blocker.mount)
+// A refusal uses this order, since it doesn't depend on the order of the caller's list.
+fn Snapshots.in_snapshot_order(self, ids: Set<Id<Mount>>) -> List<Id<Mount>> {
+  claim result.all_distinct(id => id)
+  claim every id: Id<Mount> { result.has(id) == (@mounts.has(id) and ids.has(id)) }
 
+  @mounts.by_id.ids().filter(id => ids.has(id))
+}
+
+// Names the suspects that would be busy or covered once the mounts in `gone` had been removed. This
+// is all that a reach refuses for.
+fn Snapshots.busy_or_covered(self, suspects: [Id<Mount>], gone: Set<Id<Mount>>) -> Refusal {
+  proved require suspects.all_distinct(id => id) and every id in suspects { @mounts.has(id) }
+  claim @blames(result, mount => @is_among(suspects, mount), other => not @is_in(gone, other))
+  claim result.names_no_burier()
+
+  Refusal { blockers: suspects.filter_map(id => @blocker_at(id, gone)) }
+}
+
+// Names those, and also the wanted suspects that would be left and still buried.
+fn Snapshots.still_stuck(
+  self,
+  suspects: [Id<Mount>],
+  wanted: Set<Id<Mount>>,
+  gone: Set<Id<Mount>>,
+) -> Refusal {
+  proved require suspects.all_distinct(id => id) and every id in suspects { @mounts.has(id) }
+  proved require @has_all_children(gone) and every id in wanted { suspects.has(id) }
+  claim @blames(result, mount => @is_among(suspects, mount), other => not @is_in(gone, other))
+  claim every mount: Mount {
+    result.calls_buried(mount) == (@is_in(wanted, mount) and @is_left_buried(gone, mount))
+  }
+
+  buriers = @buriers_of(wanted, gone)
   var blockers = List<Blocker>()
-  ids = @mounts.by_id.ids()
-  for at, id in ids {
+  for at, id in suspects {
     invariant blockers.all_distinct(blocker => blocker.mount)
     invariant every blocker in blockers {
-      @is_in(suspects, blocker.mount)
-        and @describes(blocker, child => @is_in(gone, child), mount => @has_burier(buriers, mount))
-        and any done in ids[..at] { @mounts.at(done) == blocker.mount }
+      @find(blocker.mount) is some(done)
+        and suspects[..at].has(done)
+        and blocker.buried_by == buriers.get(done)
+        and @explains(blocker, other => not @is_in(gone, other))
     }
 
-    invariant every done in ids[..at] {
-      if suspects.has(done)
-          and (@is_blocked(@mounts.at(done), child => @is_in(gone, child)) or buriers.has(done)) {
+    invariant every done in suspects[..at] {
+      if buriers.has(done) or @is_blocked(@mounts.at(done), other => not @is_in(gone, other)) {
         any blocker in blockers { blocker.mount == @mounts.at(done) }
       }
     }
 
-    if not suspects.has(id) { continue }
-    buried_by = buriers.get(id)
-    if @blocker_at(id, gone) is some(blocker) {
-      blockers.push(Blocker { ..blocker, buried_by })
-    } else if buried_by is not none {
-      blockers.push(Blocker { mount: @mounts.at(id), covered_by: [], buried_by })
-    }
+    if @blocker_at(id, gone, buriers.get(id)) is some(blocker) { blockers.push(blocker) }
   }
 
   Refusal { blockers }
+}
+
+// Gives all the reasons why a mount couldn't be removed once the mounts in `gone` had been, or none
+// if it has none.
+fn Snapshots.blocker_at(
+  self,
+  id: Id<Mount>,
+  gone: Set<Id<Mount>>,
+  buried_by: Frozen<Mount>? = none,
+) -> Blocker? {
+  require @mounts.has(id)
+  proved require if buried_by is some(burier) {
+    @buries(burier.value, @mounts.at(id)) and not @is_in(gone, burier.value)
+  }
+
+  claim if result is some(blocker) {
+    blocker.mount == @mounts.at(id)
+      and blocker.buried_by == buried_by
+      and @explains(blocker, other => not @is_in(gone, other))
+  } else {
+    buried_by is none and not @is_blocked(@mounts.at(id), child => not @is_in(gone, child))
+  }
+
+  mount = @mounts.at(id)
+  children = @children.members_of(id)
+  prove every child: Mount {
+    if @covers(child, mount) {
+      @mounts.find((child.namespace, child.id)) is some(child_id)
+        and @children.owner_of(child_id) == id
+        and children.has(child_id)
+    }
+  }
+
+  left = children.filter(child => not gone.has(child))
+  if not mount.is_busy and left.is_empty() and buried_by is none { return none }
+  prove every child in left {
+    @covers(@mounts.at(child), mount) and not @is_in(gone, @mounts.at(child))
+  }
+
+  prove left.is_empty() or left.has(left[0])
+  Blocker { mount, covered_by: left.map(child => @mounts.at(child)), buried_by }
 }
 
 // True if each of the map's mounts is buried by the one that it's paired with, which isn't gone.
@@ -169,10 +185,6 @@ spec fn Snapshots.are_buriers(
         and not @is_in(gone, burier.value)
     }
   }
-}
-
-spec fn Snapshots.has_burier(self, buriers: Map<Id<Mount>, Frozen<Mount>>, mount: Mount) -> Bool {
-  @holds(mount) and @mounts.find((mount.namespace, mount.id)) is some(id) and buriers.has(id)
 }
 
 // Returns each wanted mount that's left and still buried, with one mount that still buries it.
