@@ -187,23 +187,6 @@ proof fn waits_while_buried(
   }
 }
 
-proof fn could_go_unless_waiting(
-  snapshots: Snapshots,
-  steps: [Step],
-  gone: Set<Id<Mount>>,
-  waits: Waits,
-  burials: Burials,
-  id: Id<Mount>,
-) {
-  require snapshots.are_removed(steps, gone) and snapshots.are_waits_after(gone, waits)
-  require snapshots.are_burials_after(gone, burials) and burials.lineage.has(id)
-  claim snapshots.could_go(steps, snapshots.mounts.at(id))
-    == (waits.ready.has(id) and not gone.has(id) and not burials.has(id))
-
-  ready_has_clear_reach(snapshots, steps, gone, waits, id)
-  waits_while_buried(snapshots, gone, burials, id)
-}
-
 // True if the set has the children of each of its mounts.
 spec fn Snapshots.has_all_children(self, ids: Set<Id<Mount>>) -> Bool {
   every child: Id<Mount> {

@@ -65,8 +65,7 @@ pub fn Snapshots.plan(self, names: [MountName]) -> Plan fails UnknownMount | Ref
   }
 
   wanted = @wanted_by(names)
-  var gone = Set<Id<Mount>>()
-  steps = @take_steps(wanted, edit gone)
+  (steps, gone) = @take_steps(wanted)
   if not gone.has_all(wanted) {
     prove @leaves_wanted(names, steps) by {
       prove every id in wanted {

@@ -210,19 +210,3 @@ spec fn Snapshots.removes_just(self, step: Step, ids: [Id<Mount>]) -> Bool {
     and not step.other_copies.has(step.mount)
     and step.other_copies.all_distinct(mount => mount)
 }
-
-proof fn one_more_in_order(
-  snapshots: Snapshots,
-  wanted: Set<Id<Mount>>,
-  earlier: [Step],
-  step: Step,
-) {
-  require snapshots.are_in_order(earlier, mount => snapshots.is_in(wanted, mount))
-  require every mount: Mount {
-    if snapshots.is_in(wanted, mount) and snapshots.could_go(earlier, mount) {
-      not has_priority(mount, step.mount)
-    }
-  }
-
-  claim snapshots.are_in_order(earlier + [step], mount => snapshots.is_in(wanted, mount))
-}

@@ -1,86 +1,111 @@
 // Taking a plan's steps, for as long as any wanted mount can go.
+//
+// A step never puts anything in the way of another, so a mount that could go can wait in the queue
+// for its turn. One that's buried when its turn comes is queued again once it no longer is.
 
 part of unmount
 
-// Takes steps until no wanted mount can go, and adds what they remove to `gone`. A step never puts
-// anything in the way of another, so a mount that could go can wait in the queue for its turn. One
-// that's buried when its turn comes is queued again once it no longer is.
-fn Snapshots.take_steps(self, wanted: Set<Id<Mount>>, edit gone: Set<Id<Mount>>) -> List<Step> {
-  proved require gone.is_empty() and every id in wanted { @mounts.has(id) }
+// The steps so far, and what's known of the mounts that they leave.
+type Progress {
+  steps: List<Step> = [],
+  gone: Set<Id<Mount>> = Set(),
+  waits: Waits,
+  burials: Burials,
+  queue: Heap<Turn>,
+}
+
+// Takes steps until no wanted mount can go. Returns them, and the mounts that they remove.
+fn Snapshots.take_steps(self, wanted: Set<Id<Mount>>) -> (List<Step>, Set<Id<Mount>>) {
+  proved require every id in wanted { @mounts.has(id) }
   claim never panics
   claim terminates
-  claim @are_steps(result) and @are_removed(result, gone)
-  claim every step in result { @is_in(wanted, step.mount) }
-  claim @are_in_order(result, mount => @is_in(wanted, mount))
+  claim @are_right_steps(wanted, result.0) and @are_removed(result.0, result.1)
   claim every mount: Mount {
-    if @is_in(wanted, mount) { not @could_go(result, mount) }
+    if @is_in(wanted, mount) { not @could_go(result.0, mount) }
   }
 
-  var waits = Waits { children: @children, peers: @peers, slaves: @slaves }
-  var burials = @burials_of(wanted)
-  var queue = Heap<Turn>(), steps = List<Step>()
-  @enqueue(edit queue, wanted, @release(edit waits, @mounts.by_id.ids()))
-  while queue.pop(goes_before) is some(turn) {
-    decreases (@mounts.by_id.size() - gone.size, queue.size)
-    invariant @are_steps(steps) and @are_removed(steps, gone) and @are_waits_after(gone, waits)
-    invariant @are_burials_after(gone, burials) and every id in wanted { burials.lineage.has(id) }
-    invariant every id in gone { @mounts.has(id) }
-    invariant @is_queue(queue.items()) and @are_in_order(steps, mount => @is_in(wanted, mount))
-    invariant every step in steps { @is_in(wanted, step.mount) }
-    invariant every it in queue.items() {
-      @mounts.has(it.mount) and wanted.has(it.mount) and waits.ready.has(it.mount)
-    }
-
-    invariant every id: Id<Mount> {
-      if wanted.has(id) and waits.ready.has(id) {
-        gone.has(id) or burials.has(id) or is_queued(queue.items(), id)
-      }
-    }
+  var progress = @before_any_step(wanted)
+  while @next_to_go(edit progress, proof_only(wanted)) is some(id) {
+    decreases @mounts.by_id.size() - progress.gone.size
+    invariant @is_up_to_date(wanted, progress) and progress.forgets_none(wanted, [])
 
     proof pigeonhole_in_range(
-      gone.keys(),
-      id => @mounts.by_id.position_of(id),
+      progress.gone.keys(),
+      it => @mounts.by_id.position_of(it),
       0,
       @mounts.by_id.size(),
     )
-    if gone.has(turn.mount) or burials.has(turn.mount) { continue }
-    proof could_go_unless_waiting(self, steps, gone, waits, burials, turn.mount)
+    @take_step(edit progress, wanted, id)
+  }
+
+  (progress.steps, progress.gone)
+}
+
+fn Snapshots.before_any_step(self, wanted: Set<Id<Mount>>) -> Progress {
+  proved require every id in wanted { @mounts.has(id) }
+  claim @is_up_to_date(wanted, result) and result.forgets_none(wanted, [])
+
+  var waits = Waits { children: @children, peers: @peers, slaves: @slaves }
+  burials = @burials_of(wanted)
+  var queue = Heap<Turn>()
+  @enqueue(edit queue, wanted, @release(edit waits, @mounts.by_id.ids()))
+  Progress { waits, burials, queue }
+}
+
+// Takes the first mount that's neither gone nor buried off the queue.
+fn Snapshots.next_to_go(
+  self,
+  edit progress: Progress,
+  wanted: ProofOnly<Set<Id<Mount>>>,
+) -> Id<Mount>? {
+  proved require @is_up_to_date(wanted, progress) and progress.forgets_none(wanted, [])
+  claim never panics
+  claim terminates
+  claim identical(progress, Progress { ..old progress, queue: progress.queue })
+  claim @is_up_to_date(wanted, progress)
+  claim if result is some(id) {
+    @is_next(wanted, progress.steps, id) and progress.forgets_none(wanted, [id])
+  } else {
+    every mount: Mount {
+      if @is_in(wanted, mount) { not @could_go(progress.steps, mount) }
+    }
+  }
+
+  proof could_go_unless_waiting(self, wanted, progress)
+  while progress.queue.pop(goes_before) is some(turn) {
+    decreases progress.queue.size
+    invariant identical(progress, Progress { ..old progress, queue: progress.queue })
+    invariant @is_queue_of_ready(wanted, progress) and progress.forgets_none(wanted, [])
+
+    if progress.gone.has(turn.mount) or progress.burials.has(turn.mount) { continue }
     prove @is_turn(turn)
-    prove every it in queue.items() { not goes_before(it, turn) }
-    prove every id: Id<Mount> {
-      if @mounts.get(id) is some(mount) and wanted.has(id) and @could_go(steps, mount) {
-        not has_priority(mount, @mounts.at(turn.mount))
-      }
-    } by {
-      could_go_unless_waiting(self, steps, gone, waits, burials, id)
-    }
-
-    spec earlier = steps
-    spec gone_before = gone
-    proof ready_is_closed(self, waits)
-    proof reach_stays_inside(self, waits.ready, @mounts.at(turn.mount))
-    copies = @add_step(edit steps, edit gone, turn.mount)
-    proof one_more_in_order(self, wanted, earlier, steps[steps.size - 1])
-    unburied = @unbury(edit burials, gone, copies, proof_only(gone_before))
-    requeued = unburied.filter(id => waits.ready.has(id))
-    prove every id in unburied { requeued.has(id) or not waits.ready.has(id) }
-    @enqueue(edit queue, wanted, requeued)
-    prove every id: Id<Mount> {
-      if wanted.has(id) and waits.ready.has(id) {
-        gone.has(id) or burials.has(id) or is_queued(queue.items(), id)
-      }
-    }
-
-    @enqueue(edit queue, wanted, @note_removal(edit waits, copies))
+    prove every it in progress.queue.items() { not goes_before(it, turn) }
+    return turn.mount
   }
 
-  prove every id: Id<Mount> {
-    if @mounts.has(id) and wanted.has(id) { not @could_go(steps, @mounts.at(id)) }
-  } by {
-    could_go_unless_waiting(self, steps, gone, waits, burials, id)
-  }
+  none
+}
 
-  steps
+// Unmounts this mount, and queues the wanted mounts that it digs out or makes ready.
+fn Snapshots.take_step(self, edit progress: Progress, wanted: Set<Id<Mount>>, id: Id<Mount>) {
+  proved require @is_up_to_date(wanted, progress) and progress.forgets_none(wanted, [id])
+  proved require @is_next(wanted, progress.steps, id)
+  claim @is_up_to_date(wanted, progress) and progress.forgets_none(wanted, [])
+  claim progress.gone.size > old progress.gone.size
+
+  spec before = progress
+  proof reach_is_ready(self, wanted, progress, id)
+  copies = @add_step(edit progress.steps, edit progress.gone, id)
+  proof one_more_in_order(self, wanted, before.steps, progress.steps[progress.steps.size - 1])
+  prove every it in copies { progress.waits.ready.has(it) }
+
+  unburied = @unbury(edit progress.burials, progress.gone, copies, proof_only(before.gone))
+  requeued = unburied.filter(it => progress.waits.ready.has(it))
+  prove every it in unburied { requeued.has(it) or not progress.waits.ready.has(it) }
+  @enqueue(edit progress.queue, wanted, requeued)
+  prove progress.forgets_none(wanted, [])
+
+  @enqueue(edit progress.queue, wanted, @note_removal(edit progress.waits, copies))
 }
 
 // Adds the step that unmounts this mount, and returns the copies that it removes.

@@ -4,7 +4,7 @@
 pub module
 
 part folder, reach, lemmas, refusal, refusal_rules
-part plan, plan_rules, wanted, steps, turns, waits, plan_lemmas
+part plan, plan_rules, wanted, steps, turns, waits, plan_lemmas, step_lemmas
 part overlaps, overlap_lemmas, burials, burial_lemmas
 
 import grants
