@@ -53,7 +53,7 @@ fn Snapshots.before_any_step(self, wanted: Set<Id<Mount>>) -> Progress {
 }
 
 // Takes the first mount that's neither gone nor buried off the queue.
-fn Snapshots.next_to_go(
+inline fn Snapshots.next_to_go(
   self,
   edit progress: Progress,
   wanted: ProofOnly<Set<Id<Mount>>>,
@@ -87,7 +87,12 @@ fn Snapshots.next_to_go(
 }
 
 // Unmounts this mount, and queues the wanted mounts that it digs out or makes ready.
-fn Snapshots.take_step(self, edit progress: Progress, wanted: Set<Id<Mount>>, id: Id<Mount>) {
+inline fn Snapshots.take_step(
+  self,
+  edit progress: Progress,
+  wanted: Set<Id<Mount>>,
+  id: Id<Mount>,
+) {
   proved require @is_up_to_date(wanted, progress) and progress.forgets_none(wanted, [id])
   proved require @is_next(wanted, progress.steps, id)
   claim @is_up_to_date(wanted, progress) and progress.forgets_none(wanted, [])

@@ -24,7 +24,12 @@ spec fn is_queued(turns: [Turn], id: Id<Mount>) -> Bool {
   any turn in turns { turn.mount == id }
 }
 
-fn Snapshots.enqueue(self, edit queue: Heap<Turn>, wanted: Set<Id<Mount>>, ready: [Id<Mount>]) {
+inline fn Snapshots.enqueue(
+  self,
+  edit queue: Heap<Turn>,
+  wanted: Set<Id<Mount>>,
+  ready: [Id<Mount>],
+) {
   proved require @is_queue(queue.items()) and every id in ready { @mounts.has(id) }
   claim @is_queue(queue.items())
   claim every turn in queue.items() {
