@@ -112,18 +112,13 @@ proof fn buried_here_or_above(snapshots: Snapshots, gone: Set<Id<Mount>>, id: Id
   }
 }
 
-proof fn chain_goes_on(
-  snapshots: Snapshots,
-  upper: Id<Mount>,
-  middle: Id<Mount>,
-  lower: Id<Mount>,
-) {
-  require snapshots.is_up_chain(upper, middle)
-  claim if snapshots.is_up_chain(middle, lower) { snapshots.is_up_chain(upper, lower) }
+proof fn pile_goes_on(snapshots: Snapshots, upper: Id<Mount>, middle: Id<Mount>, lower: Id<Mount>) {
+  require snapshots.is_up_pile(upper, middle)
+  claim if snapshots.is_up_pile(middle, lower) { snapshots.is_up_pile(upper, lower) }
   claim if snapshots.is_over(middle, lower) { snapshots.is_over(upper, lower) }
 }
 
-// A mount is cleared just when it's gone, and so is every mount further along its chain.
+// A mount is cleared just when it's gone, and so is every mount further up its pile.
 proof fn cleared_is_all_gone(
   snapshots: Snapshots,
   gone: Set<Id<Mount>>,
@@ -131,19 +126,19 @@ proof fn cleared_is_all_gone(
   id: Id<Mount>,
 ) {
   require snapshots.are_overlaps(burials.ids, burials.overlaps) and burials.ids.has(id)
-  require are_left(burials.overlaps.chain, burials.chain, it => burials.is_cleared(gone, it))
+  require are_left(burials.overlaps.pile, burials.pile, it => burials.is_cleared(gone, it))
   decreases (snapshots.mounts.at(id).mount_point.size, snapshots.mounts.at(id).id)
   claim burials.is_cleared(gone, id)
     == (gone.has(id) and every upper in burials.ids {
-      if snapshots.is_up_chain(upper, id) { gone.has(upper) }
+      if snapshots.is_up_pile(upper, id) { gone.has(upper) }
     })
 
   prove snapshots.has_links(burials.ids, burials.overlaps, id)
 
-  if burials.overlaps.chain.owner_of(id) is some(next) {
+  if burials.overlaps.pile.owner_of(id) is some(next) {
     cleared_is_all_gone(snapshots, gone, burials, next)
     prove every upper in burials.ids {
-      if snapshots.is_up_chain(upper, next) { snapshots.is_up_chain(upper, id) }
+      if snapshots.is_up_pile(upper, next) { snapshots.is_up_pile(upper, id) }
     }
   }
 }
@@ -162,9 +157,9 @@ proof fn waits_for_upper(
   if burials.overlaps.over.owner_of(id) is some(nearest) {
     cleared_is_all_gone(snapshots, gone, burials, nearest)
     prove every upper in burials.ids {
-      if snapshots.is_up_chain(upper, nearest) { snapshots.is_over(upper, id) }
+      if snapshots.is_up_pile(upper, nearest) { snapshots.is_over(upper, id) }
     } by {
-      chain_goes_on(snapshots, upper, nearest, id)
+      pile_goes_on(snapshots, upper, nearest, id)
     }
   }
 }

@@ -6,9 +6,9 @@ part of unmount
 
 type Burials {
   // A mount waits until the one that it's linked to is gone, along with the rest of that one's
-  // chain. Any of them may go first, as another step's copy.
+  // pile. Any of them may go first, as another step's copy.
   over: Groups<Mount, Mount>,
-  chain: Groups<Mount, Mount>,
+  pile: Groups<Mount, Mount>,
   // A mount waits until its parent isn't buried.
   children: Groups<Mount, Mount>,
   // The mounts that these waits are right about, those that bear on them, and the first links.
@@ -27,14 +27,14 @@ spec fn Snapshots.are_burials_after(self, gone: Set<Id<Mount>>, burials: Burials
   @is_lineage(burials.lineage)
     and @bear_on(burials.lineage, burials.ids)
     and @are_overlaps(burials.ids, burials.overlaps)
-    and are_left(burials.overlaps.chain, burials.chain, id => burials.is_cleared(gone, id))
+    and are_left(burials.overlaps.pile, burials.pile, id => burials.is_cleared(gone, id))
     and are_left(burials.overlaps.over, burials.over, id => burials.is_cleared(gone, id))
     and are_left(@children, burials.children, id => not burials.has(id))
 }
 
-// True if the mount is gone, along with the rest of its chain.
+// True if the mount is gone, along with the rest of its pile.
 spec fn Burials.is_cleared(self, gone: Set<Id<Mount>>, id: Id<Mount>) -> Bool {
-  gone.has(id) and @chain.owner_of(id) is none
+  gone.has(id) and @pile.owner_of(id) is none
 }
 
 // True if `links` has just those of the first links whose owners aren't done with.
@@ -150,7 +150,7 @@ fn Snapshots.burials_of(self, wanted: Set<Id<Mount>>) -> Burials {
     ids: proof_only(ids),
     overlaps: proof_only(overlaps),
     over: overlaps.over,
-    chain: overlaps.chain,
+    pile: overlaps.pile,
     children,
   }
 }
@@ -172,7 +172,7 @@ fn Snapshots.unbury(
     if (old burials).has(id) { burials.has(id) or result.has(id) }
   }
 
-  cleared = @cascade(edit burials.chain, removed, id => not gone.has(id))
+  cleared = @cascade(edit burials.pile, removed, id => not gone.has(id))
   var exposed = List<Id<Mount>>()
   for at, id in cleared {
     invariant are_left(old burials.over, burials.over, owner => cleared[..at].has(owner))

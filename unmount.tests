@@ -179,7 +179,7 @@ test "a child that's gone doesn't cover its parent" {
   expect snapshots.blocker_at(parent, gone) is none
 }
 
-test "a mount is linked to the nearest sibling over it, and chained to those at its own place" {
+test "a mount is linked to the nearest sibling over it, and piled with those at its own place" {
   snapshots = snapshots_of([
     ("host", "1 9 /a/b/c - - idle\n2 9 /a/b - - idle\n3 9 /a-b - - idle\n4 9 /a - - idle"),
     ("host", "6 9 /a/b - - idle\n5 9 /a/d - - idle\n7 8 /a/b - - idle\n8 - /a - - idle"),
@@ -189,7 +189,7 @@ test "a mount is linked to the nearest sibling over it, and chained to those at 
   ids = snapshots.mounts.by_id.ids()
   overlaps = snapshots.overlaps_among(ids)
   expect links_in(snapshots, overlaps.over) == ["1 to 6", "2 to 4", "6 to 4", "5 to 4"]
-  expect links_in(snapshots, overlaps.chain) == ["1 to 6", "2 to 4", "6 to 2", "5 to 4"]
+  expect links_in(snapshots, overlaps.pile) == ["1 to 6", "2 to 4", "6 to 2", "5 to 4"]
 }
 
 fn links_in(snapshots: Snapshots, links: Groups<Mount, Mount>) -> List<Text> {

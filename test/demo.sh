@@ -208,7 +208,7 @@ seq $size | awk '{ print $1, $1 + 1, "/m", 1, "-", "idle" }' > "$work/peers/host
 run 3 "$work/peers" host 1
 [ "$(grep -c 'is covered' "$work/printed")" = $((size - 1)) ]
 
-# One more line closes each of those chains into a loop.
+# One more line closes the masters into a loop, and another the parents.
 echo "$((size + 1)) - /m 1 $((size + 1)) idle" >> "$work/masters/host"
 run 1 "$work/masters" host 1
 grep -q "line [0-9]*: the mount's peer group is a slave of itself" "$work/logged"
