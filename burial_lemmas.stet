@@ -28,7 +28,7 @@ spec fn Snapshots.depth(self, id: Id<Mount>) -> Int {
   rank - Int.min_value()
 }
 
-proof fn buries_at(snapshots: Snapshots, burier: Mount, mount: Mount, depth: Steps) {
+proof fn buries_at(snapshots: Snapshots, burier: Mount, mount: Mount, depth: Hops) {
   require snapshots.buries_within(burier, mount, depth.count)
   claim snapshots.buries(burier, mount)
 }
@@ -44,21 +44,21 @@ proof fn buries_here_or_above(snapshots: Snapshots, burier: Mount, id: Id<Mount>
         and snapshots.buries(burier, snapshots.mounts.at(parent))))
 
   if snapshots.holds(burier) and lies_over(burier, mount) {
-    buries_at(snapshots, burier, mount, Steps { count: 0 })
+    buries_at(snapshots, burier, mount, Hops { count: 0 })
   }
 
   if snapshots.children.owner_of(id) is some(parent_id) {
     parent = snapshots.mounts.at(parent_id)
     prove snapshots.covers(mount, parent)
-    prove every depth: Steps {
+    prove every depth: Hops {
       if snapshots.buries_within(burier, parent, depth.count) { snapshots.buries(burier, mount) }
     } by {
       prove snapshots.buries_within(burier, parent, max(depth.count, 0))
-      buries_at(snapshots, burier, mount, Steps { count: max(depth.count, 0) + 1 })
+      buries_at(snapshots, burier, mount, Hops { count: max(depth.count, 0) + 1 })
     }
   }
 
-  prove every depth: Steps {
+  prove every depth: Hops {
     if snapshots.buries_within(burier, mount, depth.count) and not lies_over(burier, mount) {
       snapshots.children.owner_of(id) is some(parent)
         and snapshots.buries(burier, snapshots.mounts.at(parent))
@@ -69,7 +69,7 @@ proof fn buries_here_or_above(snapshots: Snapshots, burier: Mount, id: Id<Mount>
         snapshots.buries(burier, parent)
       }
     } by {
-      buries_at(snapshots, burier, parent, Steps { count: depth.count - 1 })
+      buries_at(snapshots, burier, parent, Hops { count: depth.count - 1 })
     }
   }
 }

@@ -25,9 +25,9 @@ spec fn is_loop(mounts: [Mount], link: Link, ring: [Mount]) -> Bool {
   }
 }
 
-// Mounts in a loop of parents would cover each other, and none could ever be unmounted. For proofs,
-// it numbers the mounts so that each parent comes before its children.
-internal fn check_parents(mounts: [Mount]) -> ProofOnly<Map<(Text, u64), Int>> fails BadLine {
+// Ranks each parent before its children, or refuses a loop of parents. Mounts in one would cover
+// each other, and none could ever be unmounted.
+internal fn rank_mounts(mounts: [Mount]) -> ProofOnly<Map<(Text, u64), Int>> fails BadLine {
   claim if succeeds {
     every mount in mounts { is_below_parent(result, mount) }
   }
@@ -66,9 +66,9 @@ fn edge_to_parent(mount: Mount) -> ((Text, u64), (Text, u64))? {
   ((mount.namespace, mount.id), (mount.namespace, try mount.parent))
 }
 
-// Numbers the groups so that each master comes before its slaves. In a loop of masters, unmounting
-// a slave would reach its master.
-internal fn rank_groups(mounts: [Mount]) -> Map<GroupNumber, Int> fails BadLine {
+// Ranks each master before its slaves, or refuses a loop of masters. In one, unmounting a slave
+// would reach its master.
+internal fn rank_groups(mounts: [Mount]) -> ProofOnly<Map<GroupNumber, Int>> fails BadLine {
   claim if succeeds {
     every mount in mounts { is_below_master(result, mount) }
   }
@@ -97,7 +97,7 @@ internal fn rank_groups(mounts: [Mount]) -> Map<GroupNumber, Int> fails BadLine 
     }))
   }
 
-  ranks
+  proof_only(ranks)
 }
 
 fn edge_to_master(mount: Mount) -> (GroupNumber, GroupNumber)? {
@@ -123,7 +123,7 @@ fn blame(mounts: [Mount], positions: [Size], link: Link) -> Mount {
   ring[ring.size - 1]
 }
 
-// Numbers can't fall at every step around a loop.
+// Numbers can't fall at every hop around a loop.
 proof fn no_falling_loop(ranks: [Int]) {
   require every at in 0..ranks.size { ranks[following(at, ranks.size)] < ranks[at] }
   claim ranks.size == 0

@@ -8,7 +8,7 @@ spec fn Snapshots.are_wanted(self, names: [MountName], ids: Set<Id<Mount>>) -> B
     and every mount: Mount { @is_in(ids, mount) == @is_wanted(names, mount) }
 }
 
-proof fn is_wanted_at(snapshots: Snapshots, names: [MountName], mount: Mount, depth: Steps) {
+proof fn is_wanted_at(snapshots: Snapshots, names: [MountName], mount: Mount, depth: Hops) {
   require snapshots.is_wanted_within(names, mount, depth.count)
   claim snapshots.is_wanted(names, mount)
 }
@@ -17,11 +17,11 @@ proof fn child_is_wanted(snapshots: Snapshots, names: [MountName], parent: Mount
   require snapshots.is_wanted(names, parent) and snapshots.covers(child, parent)
   claim snapshots.is_wanted(names, child)
 
-  prove every depth: Steps {
+  prove every depth: Hops {
     if snapshots.is_wanted_within(names, parent, depth.count) { snapshots.is_wanted(names, child) }
   } by {
     prove snapshots.is_wanted_within(names, parent, max(depth.count, 0))
-    is_wanted_at(snapshots, names, child, Steps { count: max(depth.count, 0) + 1 })
+    is_wanted_at(snapshots, names, child, Hops { count: max(depth.count, 0) + 1 })
   }
 }
 
@@ -59,8 +59,8 @@ proof fn reach_stays_inside(snapshots: Snapshots, ids: Set<Id<Mount>>, from: Mou
   }
 
   if snapshots.mounts.find((from.namespace, from.id)) is some(start) {
-    prove every steps: Steps { snapshots.has_all_within(ids, start, steps.count) } by {
-      chains_stay_inside(snapshots, ids, start, steps.count)
+    prove every hops: Hops { snapshots.has_all_within(ids, start, hops.count) } by {
+      chains_stay_inside(snapshots, ids, start, hops.count)
     }
   }
 }
@@ -92,7 +92,7 @@ proof fn ready_is_closed(snapshots: Snapshots, waits: Waits) {
 // A number that falls from each mount to its group's slaves.
 spec fn Snapshots.height(self, id: Id<Mount>) -> Int {
   group = @mounts.get(id)?.peer_group else return 0
-  rank = @ranks.get(group) else return 1
+  rank = @group_ranks.get(group) else return 1
   2 + Int.max_value() - rank
 }
 
@@ -115,7 +115,7 @@ proof fn free_reach_is_ready(snapshots: Snapshots, waits: Waits, from: Mount, id
         snapshots.mounts.has(other) and snapshots.leads_to(from, snapshots.mounts.at(other))
       }
     } by {
-      one_more_step(snapshots, from, snapshots.mounts.at(id), snapshots.mounts.at(other))
+      one_more_hop(snapshots, from, snapshots.mounts.at(id), snapshots.mounts.at(other))
     }
 
     prove every slave: Id<Mount> {

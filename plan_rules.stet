@@ -12,7 +12,7 @@ spec fn Snapshots.is_first_unknown(self, names: [MountName], error: UnknownMount
 
 // True if the mount is one of those named, or is under one at any depth.
 spec fn Snapshots.is_wanted(self, names: [MountName], mount: Mount) -> Bool {
-  any depth: Steps { @is_wanted_within(names, mount, depth.count) }
+  any depth: Hops { @is_wanted_within(names, mount, depth.count) }
 }
 
 spec fn Snapshots.is_wanted_within(self, names: [MountName], mount: Mount, depth: Int) -> Bool {
@@ -50,7 +50,7 @@ spec fn lies_over(upper: Mount, lower: Mount) -> Bool {
 
 // True if the burier lies over the mount, or over one that it's under at any depth.
 spec fn Snapshots.buries(self, burier: Mount, mount: Mount) -> Bool {
-  any depth: Steps { @buries_within(burier, mount, depth.count) }
+  any depth: Hops { @buries_within(burier, mount, depth.count) }
 }
 
 spec fn Snapshots.buries_within(self, burier: Mount, mount: Mount, depth: Int) -> Bool {

@@ -10,33 +10,34 @@ spec fn propagates(from: Mount, to: Mount) -> Bool {
 
 spec fn Snapshots.holds(self, mount: Mount) -> Bool { @get(mount.namespace, mount.id) == mount }
 
-spec data Steps { count: Int }
+// How far one mount is from another, along a chain or down a tree. Only proofs count this.
+spec data Hops { count: Int }
 
-// True if a propagation chain leads from one mount to the other. It may have no steps.
+// True if a propagation chain leads from one mount to the other. It may have no hops.
 spec fn Snapshots.leads_to(self, from: Mount, to: Mount) -> Bool {
-  any steps: Steps { @leads_within(from, to, steps.count) }
+  any hops: Hops { @leads_within(from, to, hops.count) }
 }
 
-spec fn Snapshots.leads_within(self, from: Mount, to: Mount, steps: Int) -> Bool {
-  if steps <= 0 { return to == from }
+spec fn Snapshots.leads_within(self, from: Mount, to: Mount, hops: Int) -> Bool {
+  if hops <= 0 { return to == from }
   to == from
     or (@holds(to)
-      and any via: Mount { @leads_within(from, via, steps - 1) and propagates(via, to) })
+      and any via: Mount { @leads_within(from, via, hops - 1) and propagates(via, to) })
 }
 
 // True if the group is a master of the mount at any distance.
 spec fn Snapshots.has_master(self, mount: Mount, master: GroupNumber) -> Bool {
-  any steps: Steps { @has_master_within(mount, master, steps.count) }
+  any hops: Hops { @has_master_within(mount, master, hops.count) }
 }
 
 // Peers may name different masters, and a mount has those of its peers too.
-spec fn Snapshots.has_master_within(self, mount: Mount, master: GroupNumber, steps: Int) -> Bool {
-  if steps <= 0 { return mount.slave_of == master }
+spec fn Snapshots.has_master_within(self, mount: Mount, master: GroupNumber, hops: Int) -> Bool {
+  if hops <= 0 { return mount.slave_of == master }
   mount.slave_of == master or any via: Mount {
     @holds(via)
       and via.slave_of == master
       and via.peer_group is some(group)
-      and (mount.peer_group == group or @has_master_within(mount, group, steps - 1))
+      and (mount.peer_group == group or @has_master_within(mount, group, hops - 1))
   }
 }
 
@@ -159,15 +160,15 @@ fn Snapshots.copies_of(self, start: Id<Mount>, edit seen: Set<Id<Mount>>) -> Lis
         @mounts.has(id) and @leads_to(@mounts.at(start), @mounts.at(id))
       }
     } by {
-      one_more_step(self, @mounts.at(start), @mounts.at(from), @mounts.at(id))
+      one_more_hop(self, @mounts.at(start), @mounts.at(from), @mounts.at(id))
     }
 
     add_unseen(edit found, edit seen, @peers.members_of(group))
     add_unseen(edit found, edit seen, @slaves.members_of(group))
   }
 
-  prove every steps: Steps { @has_all_within(seen, start, steps.count) } by {
-    chains_stay_inside(self, seen, start, steps.count)
+  prove every hops: Hops { @has_all_within(seen, start, hops.count) } by {
+    chains_stay_inside(self, seen, start, hops.count)
   }
 
   found

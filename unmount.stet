@@ -26,7 +26,9 @@ pub type Snapshots {
   children: Groups<Mount, Mount>,
   peers: Groups<Group, Mount>,
   slaves: Groups<Group, Mount>,
-  ranks: ProofOnly<Map<GroupNumber, Int>>,
+  // A master ranks before its slaves, and a parent before its children. These are how proofs know
+  // that neither forms a loop.
+  group_ranks: ProofOnly<Map<GroupNumber, Int>>,
   mount_ranks: ProofOnly<Map<MountName, Int>>,
   // The names in the folder that a load didn't read, in byte order.
   pub readonly passed_over: List<Text> = [],
@@ -46,7 +48,7 @@ pub type Snapshots {
 
   // No group is its own master, at any distance.
   claim every id: Id<Mount> {
-    if @mounts.get(id) is some(mount) { loops.is_below_master(@ranks, mount) }
+    if @mounts.get(id) is some(mount) { loops.is_below_master(@group_ranks, mount) }
   }
 
   // No mount is its own ancestor.
@@ -93,8 +95,8 @@ pub fn Snapshots.of(all: [Mount]) -> Snapshots fails BadLine {
   claim if fails error { names_a_fault(all, error) }
 
   mounts = name_mounts(all)
-  mount_ranks = loops.check_parents(all)
-  ranks = loops.rank_groups(all)
+  mount_ranks = loops.rank_mounts(all)
+  group_ranks = loops.rank_groups(all)
   var groups = NamedIdMap<GroupNumber, Group>.new()
   var children = Groups<Mount, Mount>.new()
   var peers = Groups<Group, Mount>.new(), slaves = Groups<Group, Mount>.new()
@@ -121,7 +123,7 @@ pub fn Snapshots.of(all: [Mount]) -> Snapshots fails BadLine {
     if mount.slave_of is some(number) { slaves.put(find_or_add_group(edit groups, number), id) }
   }
 
-  Snapshots { mounts, groups, children, peers, slaves, ranks: proof_only(ranks), mount_ranks }
+  Snapshots { mounts, groups, children, peers, slaves, group_ranks, mount_ranks }
 }
 
 // True if the snapshots have each of these mounts, and no other.

@@ -180,12 +180,12 @@ fn Snapshots.release_group(self, edit waits: Waits, edit found: List<Id<Mount>>,
       == ((old found).has(id) or (waits.ready.has(id) and not (old waits.ready).has(id)))
   }
 
-  if waits.is_over(group) {
+  if waits.is_done_with(group) {
     add_unseen(edit found, edit waits.ready, @peers.members_of(group))
   }
 }
 
-fn Waits.is_over(self, group: Id<Group>) -> Bool {
+fn Waits.is_done_with(self, group: Id<Group>) -> Bool {
   claim result == @has_none_for(group)
 
   @peers.members_of(group).is_empty() and @slaves.members_of(group).is_empty()

@@ -31,7 +31,7 @@ fn Snapshots.wanted_by(self, names: [MountName]) -> Set<Id<Mount>> fails Unknown
 
   tops = @ids_of(names)
   prove every id in tops { @mounts.has(id) and @is_wanted(names, @mounts.at(id)) } by {
-    is_wanted_at(self, names, @mounts.at(id), Steps { count: 0 })
+    is_wanted_at(self, names, @mounts.at(id), Hops { count: 0 })
   }
 
   var found = List<Id<Mount>>(), seen = Set<Id<Mount>>()
@@ -61,7 +61,7 @@ fn Snapshots.wanted_by(self, names: [MountName]) -> Set<Id<Mount>> fails Unknown
     add_unseen(edit found, edit seen, @children.members_of(parent))
   }
 
-  prove every depth: Steps { @has_trees_within(seen, names, depth.count) } by {
+  prove every depth: Hops { @has_trees_within(seen, names, depth.count) } by {
     trees_stay_inside(self, seen, names, depth.count)
   }
 

@@ -68,11 +68,11 @@ fn is_child(child: Line, parent: Line) -> Bool {
   child.namespace == parent.namespace and child.parent == parent.id
 }
 
-// The lines that one or more steps lead to from `start`.
-fn after_steps(lines: [Line], start: Line, is_step: fn(Line, Line) -> Bool) -> List<Line> {
+// The lines that one or more hops lead to from `start`.
+fn after_hops(lines: [Line], start: Line, is_hop: fn(Line, Line) -> Bool) -> List<Line> {
   var found = List<Line>()
   for _ in lines {
-    found = lines.filter(to => is_step(start, to) or found.any(from => is_step(from, to)))
+    found = lines.filter(to => is_hop(start, to) or found.any(from => is_hop(from, to)))
   }
 
   found
@@ -83,8 +83,8 @@ fn faults_of(lines: [Line]) -> List<BadLine> {
   var faults = List<BadLine>()
   for at, line in lines {
     earlier = lines[..at].filter(other => other.namespace == line.namespace)
-    ancestors = after_steps(lines, line, (from, to) => is_child(from, to))
-    masters = after_steps(lines, line, (from, to) => is_slave(from, to))
+    ancestors = after_hops(lines, line, (from, to) => is_child(from, to))
+    masters = after_hops(lines, line, (from, to) => is_slave(from, to))
 
     var problems = List<Problem>()
     if line.parent == line.id { problems.push(:own_parent) }
@@ -112,7 +112,7 @@ fn check_validity(lines: [Line]) -> Bool {
 }
 
 fn model_reach(lines: [Line], asked: Line) -> List<Line> {
-  others = after_steps(lines, asked, (from, to) => is_peer(from, to) or is_slave(to, from))
+  others = after_hops(lines, asked, (from, to) => is_peer(from, to) or is_slave(to, from))
   lines.filter(line => line == asked or others.has(line))
 }
 
@@ -239,7 +239,7 @@ fn model_blockers(mounts: [Line], covering: [Line], buried: [Line]) -> List<Text
 type Answer = planned(List<Text>) | refused(List<Text>)
 
 fn model_wanted(lines: [Line], named: [Line]) -> List<Line> {
-  below = named.flat_map(top => after_steps(lines, top, (from, to) => is_child(to, from)))
+  below = named.flat_map(top => after_hops(lines, top, (from, to) => is_child(to, from)))
   lines.filter(line => named.has(line) or below.has(line))
 }
 
