@@ -20,38 +20,14 @@ pub fn Snapshots.load(folder: grants.Readable) -> Snapshots
     fails io.Error | BadLine | NoMounts | NoOriginal uses files.read {
   claim never panics
 
-  // The snapshots hold every mount that's written in any file that the folder lists and that isn't
-  // passed over, and no other.
+  // Each of these four rules is about the names that the folder lists. See folder_rules.stet.
   claim if succeeds {
     any grants.Readable.list_names(_, listed) returned names {
       listed == "."
-        and any Snapshots.of(mounts) returned _ {
-          are_read_from(snapshots_among(names), mounts) and result.holds_just(mounts)
-        }
-    }
-  }
-
-  // Nothing is left out silently. Each entry is a namespace or else is reported as passed over, and
-  // a backup is never all that's left of a snapshot.
-  claim if succeeds {
-    any grants.Readable.list_names(_, listed) returned names {
-      listed == "."
-        and every name in names { result.has_namespace(name) != result.passed_over.has(name) }
-    }
-  }
-
-  claim if succeeds {
-    any grants.Readable.list_names(_, listed) returned names {
-      listed == "." and every name in names { not lacks_original(names, name) }
-    }
-  }
-
-  // The report has just the names that are passed over, as often as they're listed, in byte order.
-  claim if succeeds {
-    any grants.Readable.list_names(_, listed) returned names {
-      listed == "."
-        and is_permutation(result.passed_over, names.filter(name => is_passed_over(name)))
-        and are_in_byte_order(result.passed_over)
+        and result.holds_files(snapshots_among(names))
+        and result.accounts_for(names)
+        and result.reports_passed_over(names)
+        and have_their_originals(names)
     }
   }
 
@@ -61,13 +37,6 @@ pub fn Snapshots.load(folder: grants.Readable) -> Snapshots
   claim if succeeds {
     every name: Text {
       if is_passed_over(name) { not result.has_namespace(name) }
-    }
-  }
-
-  // There's never an answer from a folder in which a snapshot has no mounts.
-  claim if succeeds {
-    any grants.Readable.list_names(_, listed) returned names {
-      listed == "." and every name in snapshots_among(names) { result.has_namespace(name) }
     }
   }
 
@@ -138,10 +107,7 @@ pub fn Snapshots.load(folder: grants.Readable) -> Snapshots
 fn is_hidden_or_backup(name: Str) -> Bool { name.starts_with(".") or name.ends_with("~") }
 
 fn check_backups(names: [Text]) fails NoOriginal {
-  claim if succeeds {
-    every name in names { not lacks_original(names, name) }
-  }
-
+  claim if succeeds { have_their_originals(names) }
   claim if fails error {
     names.has(error.backup) and lacks_original(names, error.backup)
   }
@@ -164,64 +130,3 @@ fn original_of(backup: Str) -> Str {
 }
 
 const digits = ascii_set("0123456789")
-
-// The names that README.md says a load passes over. The claims use this, and not the code's test.
-spec fn is_passed_over(name: Str) -> Bool { name.bytes.first() == '.' or name.bytes.last() == '~' }
-
-// True if the name is a backup's, and its original isn't among the names.
-spec fn lacks_original(names: [Text], name: Str) -> Bool {
-  name.bytes.first() != '.'
-    and name.bytes.last() == '~'
-    and every other in names { not is_original_of(other, name) }
-}
-
-// True if the original is the backup without its numbered ending, or else without its final tildes.
-spec fn is_original_of(original: [u8], backup: [u8]) -> Bool {
-  if not backup.starts_with(original) { return false }
-  ending = backup[original.size..]
-  if any at in 0..backup.size { is_numbered_ending(backup[at..]) } {
-    is_numbered_ending(ending)
-  } else {
-    original.last() != '~' and every byte in ending { byte == '~' }
-  }
-}
-
-spec fn is_numbered_ending(ending: [u8]) -> Bool {
-  ending is ['.', '~', _, .., '~'] and every at in 2..ending.size - 1 { '0' <= ending[at] <= '9' }
-}
-
-spec fn snapshots_among(names: [Text]) -> [Text] { names.filter(name => not is_passed_over(name)) }
-
-// True if each of these files was read, and the mounts are just the ones that their lines describe.
-spec fn are_read_from(names: [Text], mounts: [Mount]) -> Bool {
-  (every name in names {
-    any grants.Readable.read(_, file, _) returned contents {
-      file == name and snapshot.has_every_line(name, contents.line_list(), mounts)
-    }
-  })
-    and every mount in mounts {
-      names.has(mount.namespace) and any grants.Readable.read(_, file, _) returned contents {
-        file == mount.namespace and snapshot.is_read_from(contents.line_list(), mount)
-      }
-    }
-    and if names.all_distinct(name => name) { are_in_line_order(mounts) }
-}
-
-// True if the snapshots have at least one mount in this namespace.
-spec fn Snapshots.has_namespace(self, namespace: Str) -> Bool {
-  any mount: Mount { mount.namespace == namespace and @holds(mount) }
-}
-
-spec fn has_mount_in(namespace: Str, mounts: [Mount]) -> Bool {
-  any mount in mounts { mount.namespace == namespace }
-}
-
-// True if each namespace's mounts are in the order of their lines, so that none is there twice.
-spec fn are_in_line_order(mounts: [Mount]) -> Bool {
-  every at, mount in mounts {
-    every earlier in 0..at {
-      mounts[earlier].namespace != mount.namespace
-        or mounts[earlier].line_number < mount.line_number
-    }
-  }
-}

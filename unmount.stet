@@ -3,7 +3,7 @@
 
 pub module
 
-part folder, reach, lemmas, refusal, refusal_rules
+part folder, folder_rules, reach, lemmas, refusal, refusal_rules
 part plan, plan_rules, wanted, steps, turns, waits, plan_lemmas, step_lemmas
 part overlaps, overlap_lemmas, burials, burial_lemmas
 
