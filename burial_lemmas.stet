@@ -182,31 +182,6 @@ proof fn waits_while_buried(
   }
 }
 
-// True if the set has the children of each of its mounts.
-spec fn Snapshots.has_all_children(self, ids: Set<Id<Mount>>) -> Bool {
-  every child: Id<Mount> {
-    if @children.owner_of(child) is some(parent) and ids.has(parent) { ids.has(child) }
-  }
-}
-
-proof fn children_go_first(snapshots: Snapshots, steps: [Step]) {
-  require snapshots.are_steps(steps)
-  claim every parent: Mount {
-    every child: Mount {
-      if is_removed(steps, parent) and snapshots.covers(child, parent) { is_removed(steps, child) }
-    }
-  }
-
-  if not steps.is_empty() { children_go_first(snapshots, steps[..steps.size - 1]) }
-}
-
-proof fn children_are_gone(snapshots: Snapshots, steps: [Step], gone: Set<Id<Mount>>) {
-  require snapshots.are_steps(steps) and snapshots.are_removed(steps, gone)
-  claim snapshots.has_all_children(gone)
-
-  children_go_first(snapshots, steps)
-}
-
 proof fn buried_has_burier(
   snapshots: Snapshots,
   gone: Set<Id<Mount>>,

@@ -126,7 +126,7 @@ fn Snapshots.with_ancestors(self, ids: Set<Id<Mount>>) -> Set<Id<Mount>> {
       if @children.owner_of(found[i]) is some(parent) { seen.has(parent) }
     }
 
-    proof pigeonhole_in_range(found, id => @mounts.by_id.position_of(id), 0, @mounts.by_id.size())
+    proof no_more_ids_than_mounts(self, found)
     child = found[next]
     next += 1
     if @children.owner_of(child) is some(parent) and seen.add(parent) { found.push(parent) }

@@ -1,6 +1,16 @@
-// Lemmas about propagation chains.
+// Lemmas about searching the mounts, and about propagation chains.
 
 part of unmount
+
+// A loop that meets each mount at most once has to end. Its `decreases` counts the mounts that it
+// hasn't met, and this shows that the count is never negative.
+proof fn no_more_ids_than_mounts(snapshots: Snapshots, ids: [Id<Mount>]) {
+  require ids.all_distinct(id => id) and every id in ids { snapshots.mounts.has(id) }
+  claim ids.size <= snapshots.mounts.by_id.size()
+
+  by_id = snapshots.mounts.by_id
+  pigeonhole_in_range(ids, id => by_id.position_of(id), 0, by_id.size())
+}
 
 proof fn one_more_hop(snapshots: Snapshots, from: Mount, via: Mount, to: Mount) {
   require snapshots.leads_to(from, via) and snapshots.holds(to) and propagates(via, to)

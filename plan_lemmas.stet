@@ -36,6 +36,13 @@ spec fn Snapshots.has_trees_within(
   }
 }
 
+// True if the set has the children of each of its mounts.
+spec fn Snapshots.has_all_children(self, ids: Set<Id<Mount>>) -> Bool {
+  every child: Id<Mount> {
+    if @children.owner_of(child) is some(parent) and ids.has(parent) { ids.has(child) }
+  }
+}
+
 proof fn trees_stay_inside(
   snapshots: Snapshots,
   ids: Set<Id<Mount>>,
@@ -43,10 +50,7 @@ proof fn trees_stay_inside(
   depth: Int,
 ) {
   require every name in names { snapshots.mounts.find(name) is some(id) and ids.has(id) }
-  require every child: Id<Mount> {
-    if snapshots.children.owner_of(child) is some(parent) and ids.has(parent) { ids.has(child) }
-  }
-
+  require snapshots.has_all_children(ids)
   claim snapshots.has_trees_within(ids, names, depth)
 
   if depth > 0 { trees_stay_inside(snapshots, ids, names, depth - 1) }
@@ -191,6 +195,24 @@ proof fn no_order_gets_further(
     no_order_gets_further(snapshots, names, taken, gone, earlier)
     reach_stays_inside(snapshots, gone, last.mount)
   }
+}
+
+proof fn children_go_first(snapshots: Snapshots, steps: [Step]) {
+  require snapshots.are_steps(steps)
+  claim every parent: Mount {
+    every child: Mount {
+      if is_removed(steps, parent) and snapshots.covers(child, parent) { is_removed(steps, child) }
+    }
+  }
+
+  if not steps.is_empty() { children_go_first(snapshots, steps[..steps.size - 1]) }
+}
+
+proof fn children_are_gone(snapshots: Snapshots, steps: [Step], gone: Set<Id<Mount>>) {
+  require snapshots.are_steps(steps) and snapshots.are_removed(steps, gone)
+  claim snapshots.has_all_children(gone)
+
+  children_go_first(snapshots, steps)
 }
 
 proof fn removed_once(snapshots: Snapshots, names: [MountName], steps: [Step], mount: Mount) {

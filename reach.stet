@@ -150,7 +150,7 @@ fn Snapshots.copies_of(self, start: Id<Mount>, edit seen: Set<Id<Mount>>) -> Lis
       }
     }
 
-    proof pigeonhole_in_range(found, id => @mounts.by_id.position_of(id), 0, @mounts.by_id.size())
+    proof no_more_ids_than_mounts(self, found)
     from = found[next]
     next += 1
     group = @peers.owner_of(from) else continue

@@ -277,12 +277,7 @@ fn Snapshots.pass_down(
       }
     }
 
-    proof pigeonhole_in_range(
-      buriers.keys(),
-      id => @mounts.by_id.position_of(id),
-      0,
-      @mounts.by_id.size(),
-    )
+    proof no_more_ids_than_mounts(self, buriers.keys())
     parent = buriers.key_at(next)
     burier = buriers.value_at(next)
     next += 1

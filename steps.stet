@@ -29,12 +29,7 @@ fn Snapshots.take_steps(self, wanted: Set<Id<Mount>>) -> (List<Step>, Set<Id<Mou
     decreases @mounts.by_id.size() - progress.gone.size
     invariant @is_up_to_date(wanted, progress) and progress.forgets_none(wanted, [])
 
-    proof pigeonhole_in_range(
-      progress.gone.keys(),
-      it => @mounts.by_id.position_of(it),
-      0,
-      @mounts.by_id.size(),
-    )
+    proof no_more_ids_than_mounts(self, progress.gone.keys())
     @take_step(edit progress, wanted, id)
   }
 

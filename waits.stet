@@ -153,7 +153,7 @@ fn Snapshots.release(self, edit waits: Waits, ids: [Id<Mount>]) -> List<Id<Mount
     invariant every i in 0..next { waits.slaves.owner_of(found[i]) is none }
     invariant every it: Id<Mount> { @is_released(waits, it) == @is_free(waits.children, it) }
 
-    proof pigeonhole_in_range(found, id => @mounts.by_id.position_of(id), 0, @mounts.by_id.size())
+    proof no_more_ids_than_mounts(self, found)
     slave = found[next]
     next += 1
     if waits.slaves.remove_member(slave) is some(master) {

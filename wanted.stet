@@ -49,7 +49,7 @@ fn Snapshots.wanted_by(self, names: [MountName]) -> Set<Id<Mount>> fails Unknown
       }
     }
 
-    proof pigeonhole_in_range(found, id => @mounts.by_id.position_of(id), 0, @mounts.by_id.size())
+    proof no_more_ids_than_mounts(self, found)
     parent = found[next]
     next += 1
     prove every child in @children.members_of(parent) {
