@@ -1,3 +1,5 @@
+import ./tests/helpers { dash_or }
+
 test "a line gives each field of its mount" {
   expect parse_line("web", 3, "21 20 /srv/data 7 4 busy") == Mount {
     namespace: "web",
@@ -90,10 +92,6 @@ test "a byte order mark is named on a later line too" {
     problem: :byte_order_mark,
     ..,
   }
-}
-
-fn dash_or(number: u64?) -> Text {
-  if number is some(n) { "{n}" } else { "-" }
 }
 
 test "any mount that's written as a line reads back the same" (any_mount: Mount) {

@@ -1,8 +1,10 @@
-// Compares the package with a slow model that's written from SPEC.md, and shares none of its code.
+// Compares the package with a slow model that shares none of its code. The model follows SPEC.md
+// for reaches, and README.md for plans, burying and the errors about ids and loops.
 
 import random
 import ../snapshot { BadLine, Mount, NoMounts, Problem, parse_snapshot }
 import ../unmount { Refusal, Snapshots }
+import ./helpers { dash_or, name_of }
 
 // With so few values, generated mounts often share a group or a parent.
 type Namespace = host | web
@@ -34,17 +36,12 @@ data Line {
 
 type Lines = List<Line> where it.size <= 12
 
-fn dash_or(number: u8?) -> Text {
-  if number is some(n) { "{n}" } else { "-" }
-}
-
 fn Line.written(self) -> Text {
   state = if @is_busy { "busy" } else { "idle" }
   "{@id} {dash_or(@parent)} {@point.path} {dash_or(@group)} {dash_or(@master)} {state}"
 }
 
 fn Line.name(self) -> Text { "{@namespace.name}:{@id}" }
-fn name_of(mount: Mount) -> Text { "{mount.namespace}:{mount.id}" }
 
 // A namespace with no lines is left out, after checking that its snapshot would be refused.
 fn build(lines: [Line]) -> Snapshots {
