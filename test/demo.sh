@@ -25,6 +25,21 @@ run_quietly() {
   diff /dev/null "$work/logged"
 }
 
+# Makes a folder in which mount 41 in web is a slave of mount 21 in host, and neither is in use.
+make_snapshots() {
+  mkdir "$1"
+  printf '20 - / - - busy\n21 20 /srv 7 - idle\n' > "$1/host"
+  printf '40 - / - - busy\n41 40 /data - 7 idle\n' > "$1/web"
+}
+
+printed_both_copies() {
+  diff - "$work/printed" <<'END'
+Would remove:
+mount 21 at /srv in namespace host
+mount 41 at /data in namespace web
+END
+}
+
 run_quietly 0 demo/snapshots host 21
 diff - "$work/printed" <<'END'
 Would remove:
@@ -99,20 +114,14 @@ run 1 "$work/failed" host 22
 grep -q "snapshot web has no mounts" "$work/logged"
 
 # A capture that's saved under a hidden name mustn't go unnoticed.
-mkdir "$work/hidden"
-printf '20 - / - - busy\n21 20 /srv 7 - idle\n' > "$work/hidden/host"
-printf '40 - / - - busy\n41 40 /data - 7 idle\n' > "$work/hidden/web"
+make_snapshots "$work/hidden"
 echo '61 - /mnt - 7 busy' > "$work/hidden/.job"
 cp "$work/hidden/web" "$work/hidden/web~"
 mkdir "$work/hidden/.git"
 printf 'passed over %s\n' .git .job '"web~"' > "$work/passed_over"
 run 0 "$work/hidden" host 21
 diff "$work/passed_over" "$work/logged"
-diff - "$work/printed" <<'END'
-Would remove:
-mount 21 at /srv in namespace host
-mount 41 at /data in namespace web
-END
+printed_both_copies
 
 run 0 --plan "$work/hidden" host 21
 diff "$work/passed_over" "$work/logged"
@@ -147,9 +156,8 @@ END
 
 # Hidden entries and backups are passed over, whatever they are and whatever the folder is called.
 edited="$work/.snapshots~"
-mkdir "$edited" "$edited/.git" "$edited/old~"
-printf '20 - / - - busy\n21 20 /srv 7 - idle\n' > "$edited/host"
-printf '40 - / - - busy\n41 40 /data - 7 idle\n' > "$edited/web"
+make_snapshots "$edited"
+mkdir "$edited/.git" "$edited/old~"
 for name in 'web~' "$(printf '.\377')" "$(printf '\377~')"; do
   sed s/idle/busy/ "$edited/web" > "$edited/$name"
 done
@@ -160,11 +168,7 @@ mkfifo "$edited/.pipe"
 ln -s nothing "$edited/.#host"
 ln -s .. "$edited/outside~"
 run 0 "$edited" host 21
-diff - "$work/printed" <<'END'
-Would remove:
-mount 21 at /srv in namespace host
-mount 41 at /data in namespace web
-END
+printed_both_copies
 [ "$(grep -c '^passed over' "$work/logged")" = 10 ]
 
 # It's a link's own name that counts, and not its target's.
