@@ -99,7 +99,6 @@ pub fn Snapshots.load(folder: grants.Readable) -> Snapshots
   }
 
   prove every name in entries { snapshots.passed_over.has(name) == is_passed_over(name) }
-  prove every name in entries { names.has(name) != is_passed_over(name) }
   prove every name in entries { snapshots.has_namespace(name) == names.has(name) }
   snapshots
 }

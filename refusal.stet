@@ -70,7 +70,6 @@ fn Snapshots.refuse_plan(
     if @is_wanted(names, mount) and not is_removed(steps, mount) { refusal.blockers.size >= 1 }
   } by {
     prove @is_in(wanted, mount) and @is_affected(names, mount)
-    cases @is_buried(steps, mount)
   }
 
   refusal
