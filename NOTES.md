@@ -22,17 +22,11 @@
     busy, covered or buried mount.
 
 ## Other rules
-- An unmount follows the mount's own group. Linux follows the group of the mount's *parent*, and
-  removes what's mounted at the same place under each of the parent's peers and slaves. The two
-  usually agree on copies that propagation made. But a bind mount elsewhere is in the reach though
-  Linux would keep it, and a copy that was later made private isn't in the reach though Linux would
-  remove it.
-- A parent or a master group that no snapshot shows is accepted. So a mistyped parent covers
-  nothing, and a chain stops at a group whose members are all in namespaces that have no file.
 - The slaves of a group that has no member in any snapshot don't reach each other.
 - Peers may name different masters. An unmount that reaches one of them reaches them all.
-- Any child covers its parent, wherever it's mounted, even if it's in the reach itself.
+- A child covers its parent even if it's in the reach itself.
 - The order of my list, repeats and overlapping trees make no difference to a plan or a refusal.
+- If my list has an unknown mount, the error names the first one, and comes before any refusal.
 - Mounts that name the same parent can bury each other even if the snapshot doesn't show that
   parent.
 - A plan or a refusal for 100,000 mounts takes a few seconds at most, however they're arranged or
@@ -47,9 +41,12 @@
   original of `web~.~2~` is `web~`. A name that's all tildes never has an original.
 - Backups are checked before any file is read. If several backups lack their originals, or several
   files are at fault, any one of them may be named.
+- A load sets no limit of its own on a file's size.
 - Byte order goes by a file name's own bytes, even if it isn't UTF-8.
 - Two files that show the same namespace, such as `host` and `host.bak`, count as two namespaces.
-- A comment with a CR inside it is a bad line, since it could hide mounts. White space at the ends
-  of a line doesn't count as inside it.
+- If a file has several lines that are bad in themselves, the error names the first.
+- The error for a line that begins with a byte order mark names the mark, whatever else is wrong.
+  Otherwise a CR inside a comment, or inside a line that doesn't have six fields, makes a bad line
+  whose error names the CR. White space at the ends of a line doesn't count as inside it.
 - A mount point is kept as bytes and isn't normalized. Messages quote an unusual one, show U+FFFD
   for bytes that aren't UTF-8, and put `...` in place of what comes after 1,000 bytes.
