@@ -1,4 +1,5 @@
-// Why a reach or a plan is refused.
+// Why a reach or a plan is refused. A reach's refusal comes from `busy_or_covered`, and a plan's
+// from `refuse_plan`. Both get each of their blockers from `blocker_at`.
 
 part of unmount
 
@@ -130,8 +131,8 @@ fn Snapshots.still_stuck(
   Refusal { blockers }
 }
 
-// Gives all the reasons why a mount couldn't be removed once the mounts in `gone` had been, or none
-// if it has none.
+// Gives all the reasons why a mount couldn't be removed once the mounts in `gone` had been. Returns
+// none if it's idle, has no children left and is given no burier.
 fn Snapshots.blocker_at(
   self,
   id: Id<Mount>,

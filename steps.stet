@@ -47,7 +47,8 @@ fn Snapshots.before_any_step(self, wanted: Set<Id<Mount>>) -> Progress {
   Progress { waits, burials, queue }
 }
 
-// Takes the first mount that's neither gone nor buried off the queue.
+// Takes the first mount that's neither gone nor buried off the queue. This, `take_step` and
+// `enqueue` are inline, since they run for every step.
 inline fn Snapshots.next_to_go(
   self,
   edit progress: Progress,
